@@ -38,7 +38,7 @@ pub fn eggs_per_ten(term: Term) -> Count { 8 + 2 * term }
 
 pub fn eggs_from(adults: Count, term: Term) -> Count { adults * eggs_per_ten(term) / 10 }
 
-pub proof fn longer_terms_lay_more(adults: Count, shorter: Term, longer: Term) {
+pub proof fn longer_terms_lay_more(adults: u32, shorter: Term, longer: Term) {
   require adults >= 5 and shorter < longer
   claim eggs_from(adults, shorter) < eggs_from(adults, longer)
 }

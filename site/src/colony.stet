@@ -1,0 +1,86 @@
+// The part of a dynasty that lives in one wood, and how a year passes there.
+import ./birds { Appetite, Flock }
+import ./breeding
+import ./broods { Brood, Emergence, Term, Year, first_year, last_year }
+import ./feast { Count }
+
+pub type Colony {
+  pub readonly flock: Flock,
+  pub readonly year: Year = first_year,
+  pub readonly buried: List<Brood> = [],
+  pub readonly history: List<Emergence> = [],
+}
+  // No brood stays underground past its year, and none has come up ahead of it.
+  claim every brood in @buried { brood.laid <= @year < brood.laid + brood.term }
+  claim every emergence in @history { emergence.year <= @year }
+  // The roots never hold more nymphs than they can feed.
+  claim @buried.sum(it => it.size) <= @flock.wood.room
+
+pub fn Colony.new(flock: Flock) -> Colony { Colony { flock } }
+
+pub fn Colony.nymphs(self) -> Count { @buried.sum(it => it.size) }
+
+pub fn Colony.free_room(self) -> Count { @flock.wood.room - @nymphs() }
+
+pub fn Colony.appetite(self, year: Int) -> Appetite { @flock.appetite(year, @history) }
+
+pub fn Colony.summer(self, year: Int) -> List<Emergence> { @history.filter(it => it.year == year) }
+
+// The eggs that a summer in this wood gave the player to invest.
+pub fn Colony.eggs_laid(self, year: Int) -> Count {
+  summer = @summer(year)
+  summer.sum(it => breeding.true_eggs(it, summer))
+}
+
+pub fn Colony.bury(edit self, eggs: Count, term: Term) {
+  proved require eggs <= @free_room()
+  claim @buried == old @buried + [Brood { laid: @year, term, size: eggs }]
+  claim @year == old @year and @history == old @history
+
+  @buried.push(Brood { laid: @year, term, size: eggs })
+}
+
+pub fn Colony.next_year(self) -> Colony {
+  proved require @year < last_year
+  spec emerged = result.history[@history.size..]
+  claim result.year == @year + 1 and result.flock == @flock
+
+  // The past stays as it was, and just the broods that are due come up, each of them once.
+  claim result.history[..@history.size] == @history
+  claim emerged.map(it => it.brood) == @buried.filter(it => it.laid + it.term == result.year)
+
+  // The others sleep on, and only hybrids join them.
+  claim every brood in @buried { brood.due() == result.year or result.buried.has(brood) }
+  claim every brood in result.buried { @buried.has(brood) or brood.is_hybrid }
+
+  claim is_fair_meal(emerged, @appetite(result.year).total())
+
+  year = @year + 1
+  due = @buried.filter(it => it.due() == year)
+  asleep = @buried.filter(it => it.due() != year)
+  summer = face_the_birds(due, year, @appetite(year).total())
+  hybrids = breeding.hybrids(summer, year)
+
+  // The hybrids fit in the room that their parents left.
+  prove summer.sum(it => breeding.interbred(it, summer)) <= summer.sum(it => it.brood.size)
+  prove summer.sum(it => it.brood.size) == due.sum(it => it.size)
+  prove due.sum(it => it.size) + asleep.sum(it => it.size) == @buried.sum(it => it.size)
+  Colony { flock: @flock, year, buried: asleep + hybrids, history: @history + summer }
+}
+
+fn face_the_birds(due: [Brood], year: Year, appetite: Count) -> List<Emergence> {
+  proved require every brood in due { brood.due() == year }
+  claim result.map(it => it.brood) == due
+  claim is_fair_meal(result, appetite)
+
+  eaten = feast.eaten_from(due.map(it => it.size), appetite)
+  List.filled_by(due.size, i => due[i].emerge(year, eaten[i]))
+}
+
+// The birds ate their fill or else everything, and took it from the broods by size.
+spec fn is_fair_meal(summer: [Emergence], appetite: Int) -> Bool {
+  emerged = summer.sum(it => it.brood.size)
+  meal = summer.sum(it => it.eaten)
+  meal == min(appetite, emerged)
+    and every it in summer { feast.is_fair_share(it.eaten, meal, it.brood.size, emerged) }
+}
