@@ -1,0 +1,45 @@
+// What lies ahead for a clutch. Forecasts run the real rules on a copy of the colony, so they hold
+// until a later generation buries something more in the same wood.
+import ./birds { Appetite }
+import ./breeding
+import ./broods { Term, last_year, longest_term }
+import ./colony { Colony }
+import ./dynasty { Clutch }
+import ./feast { Count }
+
+// A year that a clutch could emerge in. `company` is how many others would come up in its wood.
+pub data Prospect { key term: Term, year: Int, appetite: Appetite, company: Count }
+
+pub data Outcome { eaten: Count, survivors: Count, interbred: Count, eggs: Count }
+
+fn future(colony: Colony, clutches: [Clutch]) -> Colony {
+  var later = colony
+  for clutch in clutches {
+    if 0 < clutch.eggs <= later.free_room() { later.bury(clutch.eggs, clutch.term) }
+  }
+
+  while later.year < min(colony.year + longest_term, last_year) { later = later.next_year() }
+
+  later
+}
+
+pub fn prospects(colony: Colony, siblings: [Clutch]) -> List<Prospect> {
+  later = future(colony, siblings)
+  List.filled_by(later.year - colony.year, index => {
+    year = colony.year + index + 1
+    company = later.summer(year).sum(it => it.brood.size)
+    Prospect { term: index + 1, year, appetite: later.appetite(year), company }
+  })
+}
+
+// Returns none for a clutch that has no eggs.
+pub fn outcome(colony: Colony, clutch: Clutch, siblings: [Clutch]) -> Outcome? {
+  summer = future(colony, [clutch] + siblings).summer(colony.year + clutch.term)
+  own = try summer.first_where(it => it.brood.laid == colony.year and not it.brood.is_hybrid)
+  Outcome {
+    eaten: own.eaten,
+    survivors: own.survivors,
+    interbred: breeding.interbred(own, summer),
+    eggs: breeding.true_eggs(own, summer),
+  }
+}

@@ -1,0 +1,79 @@
+import ./forecast
+import ./journal { Journal }
+
+fn eggs_in(plan: Plan) -> List<Int> { plan.clutches.map(it => Int(it.eggs)) }
+
+// It's 1833, and there are 4,345 eggs.
+fn third_generation() -> Dynasty {
+  first = Clutch { wood: :orchard, term: 17, eggs: 400 }
+  second = Clutch { wood: :orchard, term: 13, eggs: 1428 }
+  Journal { generations: [[first], [second]] }.replay()
+}
+
+test "by habit, eggs take their parents' term and overflow into the next wood" {
+  plan = Plan.by_habit(third_generation())
+  expect eggs_in(plan) == [2500, 1845, 0, 0]
+  expect plan.clutches.all(it => it.term == 13)
+}
+
+test "a clutch takes spare eggs before it takes another's" {
+  var plan = Plan.by_habit(third_generation())
+  plan.set_eggs(0, 2000)
+  expect plan.spare() == 500
+  plan.set_eggs(2, 651)
+  expect eggs_in(plan) == [2000, 1694, 651, 0]
+}
+
+test "in a full wood, one cycle grows at the expense of another" {
+  var plan = Plan.by_habit(third_generation())
+  plan.split(:orchard)
+  plan.set_eggs(4, 2000)
+  expect eggs_in(plan) == [500, 1845, 0, 0, 2000]
+  plan.merge(4)
+  expect eggs_in(plan) == [2500, 1845, 0, 0]
+}
+
+type Step = eggs(u8, i16) | term(u8, Term) | together(Term) | split(Wood) | merge | fill(u8) | bury
+
+fn apply(edit plan: Plan, step: Step) {
+  size = plan.clutches.size
+  match step {
+    :eggs(index, eggs) => plan.set_eggs(index % size, eggs)
+    :term(index, term) => plan.set_term(index % size, term)
+    :together(term) => plan.set_term_everywhere(term)
+    :split(wood) => plan.split(wood)
+    :merge => if is_extra(size - 1) { plan.merge(size - 1) }
+    :fill(index) => plan.add_spare_eggs(index % size)
+    :bury => {}
+  }
+}
+
+fn expect_forecasts_come_true(before: Dynasty, plan: Plan, buried: Dynasty) {
+  var later = buried
+  while later.year < min(before.year + longest_term, last_year) { later.pass_year() }
+  for index, clutch in plan.clutches {
+    if clutch.eggs == 0 { continue }
+    foretold = forecast.outcome(before.colony(clutch.wood), clutch, plan.siblings(index))
+    brood = broods.Brood { laid: before.year, term: clutch.term, size: clutch.eggs }
+    real = later.colony(clutch.wood).history.filter(it => it.brood == brood)
+    expect real.size == 1 and foretold?.survivors == real[0].survivors
+  }
+}
+
+test "however a plan is edited, it can be buried and its forecasts come true" (steps: List<Step>) {
+  var dynasty = third_generation()
+  var plan = Plan.by_habit(dynasty)
+  for step in steps + [Step.bury] {
+    apply(edit plan, step)
+    if step is not :bury or dynasty.is_over() { continue }
+    before = copy dynasty
+    for clutch in plan.to_bury() { expect dynasty.bury(clutch) }
+    expect dynasty.eggs == plan.spare()
+    expect_forecasts_come_true(before, plan, dynasty)
+    while not dynasty.is_over() and (dynasty.year == before.year or dynasty.eggs == 0) {
+      dynasty.pass_year()
+    }
+
+    plan = Plan.by_habit(dynasty)
+  }
+}
