@@ -65,7 +65,7 @@ pub fn Colony.next_year(self) -> Colony {
   prove summer.sum(it => breeding.interbred(it, summer)) <= summer.sum(it => it.brood.size)
   prove summer.sum(it => it.brood.size) == due.sum(it => it.size)
   prove due.sum(it => it.size) + asleep.sum(it => it.size) == @buried.sum(it => it.size)
-  Colony { flock: @flock, year, buried: asleep + hybrids, history: @history + summer }
+  Colony { flock: @flock, year, buried: asleep + hybrids, history: copy @history + summer }
 }
 
 fn face_the_birds(due: [Brood], year: Year, appetite: Count) -> List<Emergence> {

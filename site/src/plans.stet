@@ -41,6 +41,10 @@ pub fn Plan.spare(self) -> Count { @eggs - @placed() }
 
 pub fn Plan.to_bury(self) -> List<Clutch> { @clutches.filter(it => it.eggs > 0) }
 
+pub fn Plan.indexes_in(self, wood: Wood) -> List<Int> {
+  List.filled_by(@clutches.size, index => Int(index)).filter(index => @clutches[index].wood == wood)
+}
+
 // The other clutches in the same wood as the one at `index`.
 pub fn Plan.siblings(self, index: Int) -> List<Clutch> {
   clutch = @clutches[index]

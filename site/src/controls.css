@@ -1,0 +1,12 @@
+.controls { display: flex; gap: 0.5rem 1rem; justify-content: space-between; align-items: center; min-height: 3.25rem; outline: none }
+hgroup { display: block; min-width: 0 }
+h2 { margin: 0; font-size: 1.3rem }
+p { margin: 0; font-size: 0.875rem; color: var(--muted-foreground) }
+.lost { color: var(--loss) }
+.buttons { display: flex; flex: none; gap: 0.4rem }
+
+@media (width < 800px) {
+  .controls { flex-direction: column; align-items: stretch }
+  .buttons { flex-wrap: wrap }
+  .buttons button { flex: auto }
+}

@@ -1,0 +1,56 @@
+// The game in progress: the saved journal, and the plan that's being drafted.
+import storage
+import ./broods { Term }
+import ./journal { Journal }
+import ./plans { Plan }
+import ./woods { Wood }
+
+// This is none until the player changes the plan. A draft is for one generation, so it's dropped
+// whenever the journal changes, here or in another tab.
+var draft: Plan? = none
+
+// Whether choosing one wood's term moves the other woods' too.
+pub var are_terms_linked = true
+
+live saved = storage.slot("journal", Journal {}, on.outside_change: @draft = none)
+
+pub live choices = @saved.value
+pub live dynasty = @choices.replay()
+pub live plan = @draft else Plan.by_habit(@dynasty)
+
+fn revise(change: fn(edit Plan)) {
+  var revised = copy @plan
+  change(edit revised)
+  @draft = revised
+}
+
+pub fn set_eggs(index: Int, eggs: Int) { revise(it => it.set_eggs(index, eggs)) }
+
+pub fn add_spare_eggs(index: Int) { revise(it => it.add_spare_eggs(index)) }
+
+pub fn split(wood: Wood) { revise(it => it.split(wood)) }
+
+pub fn merge(index: Int) { revise(it => it.merge(index)) }
+
+pub fn set_term(index: Int, term: Term) {
+  if @are_terms_linked and not plans.is_extra(index) {
+    revise(it => it.set_term_everywhere(term))
+  } else {
+    revise(it => it.set_term(index, term))
+  }
+}
+
+pub fn link_terms(are_linked: Bool) { @are_terms_linked = are_linked }
+
+// A generation can bury nothing only if older broods will carry the dynasty on.
+pub live can_bury = not @dynasty.is_over() and @plan.placed() + @dynasty.nymphs() > 0
+
+pub fn bury() {
+  if not @can_bury { return }
+  save(Journal { ..@choices, generations: @choices.generations + [@plan.to_bury()] })
+}
+
+fn save(changed: Journal) {
+  @saved.set(changed)
+  @draft = none
+}

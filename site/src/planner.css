@@ -1,0 +1,7 @@
+.planner { display: grid; gap: 0.6rem }
+.woods { display: grid; grid-template-columns: repeat(4, 1fr); gap: 0.6rem }
+footer { display: flex; flex-wrap: wrap; gap: 0.6rem; justify-content: space-between; align-items: center }
+footer label { font-size: 0.8rem; font-weight: 400; color: var(--muted-foreground) }
+
+@media (width < 1140px) { .woods { grid-template-columns: 1fr 1fr } }
+@media (width < 600px) { .woods { grid-template-columns: 1fr } }

@@ -1,0 +1,25 @@
+// The desk at which a generation's eggs are divided.
+import ./game
+import ./term_picker
+import ./wood_card { WoodCard }
+import ./woods { Wood }
+
+pub view Planner() {
+  <section class="planner" aria-label="Plan">
+    <div class="woods">
+      for wood in Wood.all { <WoodCard wood={wood}/> }
+    </div>
+    <footer>
+      <term_picker.Legend/>
+      <label>
+        <input
+          type="checkbox"
+          role="switch"
+          checked={game.are_terms_linked}
+          on.change={game.link_terms(checked)}
+        />
+        "Change every wood's term together"
+      </label>
+    </footer>
+  </section>
+}

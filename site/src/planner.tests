@@ -1,0 +1,70 @@
+import test_tabs { BrowserTab, css, open_tab }
+
+with test_tabs
+
+fn forecasts(tab: BrowserTab) -> List<Text> { tab.texts(css(".forecast")) }
+
+fn bar(tab: BrowserTab, term: Int, part: Str) -> Text? {
+  tab.attribute(css("#plan-orchard .clutch:first-of-type .term:nth-child({term}) .{part}"), "style")
+}
+
+test "the forecast follows the chosen term" {
+  tab = open_tab("/")
+  expect forecasts(tab)[0] == "1820: 60 eaten, 340 survive. They lay 4.2 each: 1,428 eggs."
+  tab.click("3 years in Orchard")
+  expect forecasts(tab)[0] == "1806: 240 eaten, 160 survive. They lay 1.4 each: 224 eggs."
+}
+
+test "the chart draws the birds to the clutch's scale" {
+  tab = open_tab("/")
+  expect bar(tab, 3, "cicadas") == "height: 100%;"
+  expect bar(tab, 3, "resident") == "height: 60%;"
+  expect bar(tab, 17, "resident") == "height: 15%;"
+}
+
+test "eggs given to one wood come out of another" {
+  tab = open_tab("/")
+  tab.type("Share of the eggs for Willow Creek", "100")
+  expect tab.value("Eggs in Orchard") == "300"
+  expect forecasts(tab)[1] == "1820: every one is eaten."
+}
+
+test "a number that's too large, negative or not a number leaves a plan that can be buried" {
+  tab = open_tab("/")
+  for (typed, kept) in [("9999", "400"), ("many", "400"), ("", "400"), ("-5", "0")] {
+    tab.type("Eggs in Orchard", typed)
+    tab.press("tab")
+    expect tab.value("Eggs in Orchard") == kept
+  }
+
+  expect tab.is_disabled("Bury 0 eggs")
+}
+
+test "spare eggs are warned of, and can be added back" {
+  tab = open_tab("/")
+  tab.type("Share of the eggs for Orchard", "399")
+  expect tab.is_visible("You'll lose 1 egg left unburied.")
+  tab.click("Add spare eggs to Orchard")
+  expect tab.is_enabled("Bury 400 eggs")
+}
+
+test "the woods' terms move together until they're unlinked" {
+  tab = open_tab("/")
+  tab.click("13 years in Orchard")
+  expect tab.is_checked("13 years in Old Forest")
+  tab.click("Change every wood's term together")
+  tab.click("7 years in Orchard")
+  expect tab.is_checked("7 years in Orchard") and tab.is_checked("13 years in Old Forest")
+}
+
+test "a wood can be split among three cycles, and joined again" {
+  tab = open_tab("/")
+  tab.click("Add a cycle in Orchard")
+  expect forecasts(tab)[1] == "1819: 150 eaten, 50 survive. They lay 4.0 each: 200 eggs."
+  expect tab.is_disabled("16 years in Orchard")
+  expect bar(tab, 16, "company") == "height: 50%;"
+  tab.click("Add a cycle in Orchard")
+  expect not tab.is_visible("Add a cycle in Orchard")
+  tab.click("Remove Orchard, cycle 2")
+  expect tab.value("Eggs in Orchard") == "300" and tab.is_checked("15 years in Orchard, cycle 2")
+}

@@ -1,0 +1,25 @@
+.picker { display: grid; grid-template-columns: repeat(17, minmax(0, 1fr)) }
+
+.term { position: relative; display: grid; gap: 2px; padding: 3px 1px 0; border-radius: 4px; cursor: pointer }
+.term input { position: absolute; inset: 0; z-index: 1; width: 100%; height: 100%; margin: 0; opacity: 0; cursor: inherit }
+.term:hover { background: #ffffff14 }
+.term:has(:checked) { background: #ffffff24 }
+.term:has(:focus-visible) { outline: 2px solid var(--foreground) }
+.term:has(:disabled) { cursor: not-allowed }
+
+.column { position: relative; height: 4.75rem; filter: brightness(0.68) }
+:checked ~ .column { filter: none }
+.pile { position: absolute; inset: 0; display: flex; flex-direction: column-reverse }
+.pile span { transition: height 0.15s }
+
+.years { font-size: 0.625rem; line-height: 1.7; letter-spacing: -0.03em; text-align: center; color: var(--muted-foreground); border-radius: 3px }
+:checked ~ .years { background: var(--cicada); color: var(--background); font-weight: 700 }
+
+.cicadas { background: var(--cicada) }
+.company { background: var(--overlap) }
+.resident { background: var(--bird) }
+.boom { background: var(--boom) }
+
+.legend { display: flex; flex-wrap: wrap; gap: 0.2rem 1rem; margin: 0; padding: 0; list-style: none; font-size: 0.8rem; color: var(--muted-foreground) }
+.legend li { margin: 0 }
+.legend span { display: inline-block; width: 0.65rem; height: 0.65rem; margin-right: 0.35rem; border-radius: 2px }

@@ -1,0 +1,63 @@
+// A chart of the birds' appetite in the years ahead, whose columns choose a clutch's term.
+import ./broods { Term }
+import ./forecast { Prospect }
+import ./game
+
+pub fn strength(term: Term) -> Text { (F64(broods.eggs_per_ten(term)) / 10.0).to_fixed(1) }
+
+pub view TermPicker(index: Int, label: Str) {
+  live clutch = game.plan.clutches[index]
+  live prospects = forecast.prospects(game.dynasty.colony(@clutch.wood), game.plan.siblings(index))
+  live tallest = @prospects.map(it => max(it.appetite.total(), it.company + @clutch.eggs)).max()
+
+  <div class="picker" role="radiogroup" aria-label="Years underground in {label}">
+    for prospect in @prospects {
+      <label class="term" data-tip={tip(prospect, @clutch.wood.birds)}>
+        <input
+          type="radio"
+          name="term-{index}"
+          aria-label="{prospect.term.with_noun("year", "years")} in {label}"
+          checked={prospect.term == @clutch.term}
+          disabled={not game.plan.allows_term(index, prospect.term)}
+          on.change={game.set_term(index, prospect.term)}
+        />
+        <Column prospect={prospect} eggs={@clutch.eggs} tallest={@tallest else 1}/>
+        <span class="years">"{prospect.term}"</span>
+      </label>
+    }
+  </div>
+}
+
+// The birds stand in front of the cicadas, so whatever shows above them survives.
+view Column(prospect: Prospect, eggs: Int, tallest: Int) {
+  fn percent(count: Int) -> F64 { (100.0 * F64(count) / F64(tallest)).round_to(1) }
+
+  <span class="column">
+    <span class="pile">
+      <span class="cicadas" style.height="{percent(eggs)}%"></span>
+      <span class="company" style.height="{percent(prospect.company)}%"></span>
+    </span>
+    <span class="pile">
+      <span class="resident" style.height="{percent(prospect.appetite.resident)}%"></span>
+      <span class="boom" style.height="{percent(prospect.appetite.boom)}%"></span>
+    </span>
+  </span>
+}
+
+fn tip(prospect: Prospect, birds: Str) -> Text {
+  var text = "{prospect.year}: {birds} eat up to {prospect.appetite.total().with_commas()}."
+  if prospect.company > 0 {
+    text += " Another {prospect.company.with_commas()} emerge here."
+  }
+
+  text + " Each survivor lays {strength(prospect.term)} eggs."
+}
+
+pub view Legend() {
+  <ul class="legend" aria-label="Key to the charts">
+    <li><span class="cicadas"></span>"Survivors"</li>
+    <li><span class="resident"></span>"Birds' appetite"</li>
+    <li><span class="boom"></span>"A boom that you fed"</li>
+    <li><span class="company"></span>"An overlapping brood"</li>
+  </ul>
+}

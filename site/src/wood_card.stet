@@ -1,0 +1,112 @@
+// The controls for one wood's share of a generation.
+import icons { Icon }
+import ./dynasty { Clutch }
+import ./forecast { Outcome }
+import ./game
+import ./plans
+import ./term_picker { TermPicker }
+import ./woods { Wood }
+
+pub view WoodCard(wood: Wood) {
+  live indexes = game.plan.indexes_in(wood)
+  live is_used = game.plan.to_bury().any(it => it.wood == wood)
+
+  <section
+    id="plan-{wood.name}"
+    class="wood"
+    class.used={@is_used}
+    aria-label={wood.title}
+    tabindex="-1"
+  >
+    <header>
+      <h3>{wood.title}</h3>
+      <p class="room">"Room for {game.dynasty.colony(wood).free_room().with_commas()}"</p>
+      <p class="rhythm">"{wood.birds} peak every {wood.period} years"</p>
+    </header>
+    for place, index in @indexes key place {
+      <ClutchEditor index={index} label={label_for(wood, place)}/>
+    }
+    if @is_used and game.plan.free_term(wood) is not none {
+      <button class="link add" aria-label="Add a cycle in {wood.title}" on.click={game.split(wood)}>
+        <Icon name={icons.plus}/>"Add a cycle"
+      </button>
+    }
+  </section>
+}
+
+fn label_for(wood: Wood, place: Int) -> Text {
+  if place == 0 { wood.title } else { "{wood.title}, cycle {place + 1}" }
+}
+
+view ClutchEditor(index: Int, label: Str) {
+  clutch = game.plan.clutches.get(index) else return
+  spare = game.plan.spare_for(index)
+  outcome = forecast.outcome(game.dynasty.colony(clutch.wood), clutch, game.plan.siblings(index))
+
+  <div class="clutch">
+    <TermPicker index={index} label={label}/>
+    <EggFields index={index} label={label} eggs={clutch.eggs}/>
+    <Forecast clutch={clutch} outcome={outcome}/>
+    if spare > 0 {
+      <button
+        class="small"
+        aria-label="Add spare eggs to {label}"
+        on.click={game.add_spare_eggs(index)}
+      >
+        "Add spare eggs ({spare.with_commas()})"
+      </button>
+    }
+  </div>
+}
+
+view EggFields(index: Int, label: Str, eggs: Int) {
+  <div class="eggs">
+    <input
+      type="range"
+      aria-label="Share of the eggs for {label}"
+      min="0"
+      max={game.plan.most_eggs(index)}
+      value={eggs}
+      on.input={game.set_eggs(index, value)}
+    />
+    <input
+      inputmode="numeric"
+      aria-label="Eggs in {label}"
+      value={eggs}
+      on.change={game.set_eggs(index, value)}
+    />
+    "eggs"
+    if plans.is_extra(index) {
+      <button class="icon ghost small" aria-label="Remove {label}" on.click={game.merge(index)}>
+        <Icon name={icons.x}/>
+      </button>
+    }
+  </div>
+}
+
+view Forecast(clutch: Clutch, outcome: Outcome?) {
+  year = game.dynasty.year + clutch.term
+
+  <p class="forecast">
+    match outcome {
+      none => "No eggs here."
+      some(fate) if fate.survivors == 0 => <span class="doomed">"{year}: every one is eaten."</span>
+      some(fate) => {
+        "{year}: {fate.eaten.with_commas()} eaten, "
+        <b>"{fate.survivors.with_commas()} survive"</b>
+        ". "
+        if fate.interbred > 0 {
+          <span class="blurred">
+            "{fate.interbred.with_commas()} interbreed and lose the beat. "
+          </span>
+        }
+        <span class="payout">
+          if fate.interbred > 0 { "The rest lay " } else { "They lay " }
+          "{term_picker.strength(clutch.term)} each: "
+          <b>"{fate.eggs.with_commas()} eggs"</b>
+          "."
+        </span>
+      }
+    }
+  </p>
+}
