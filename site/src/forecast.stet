@@ -32,6 +32,10 @@ pub fn prospects(colony: Colony, siblings: [Clutch]) -> List<Prospect> {
   })
 }
 
+pub fn appetite(colony: Colony, siblings: [Clutch], year: Int) -> Count {
+  future(colony, siblings).appetite(year).total()
+}
+
 // Returns none for a clutch that has no eggs.
 pub fn outcome(colony: Colony, clutch: Clutch, siblings: [Clutch]) -> Outcome? {
   summer = future(colony, [clutch] + siblings).summer(colony.year + clutch.term)

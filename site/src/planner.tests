@@ -22,6 +22,16 @@ test "the chart draws the birds to the clutch's scale" {
   expect bar(tab, 17, "resident") == "height: 15%;"
 }
 
+test "a chart's columns are wide enough to see" {
+  tab = open_tab("/")
+  expect tab.bounding_boxes(css(".column")).all(box => box.width > 10.0)
+}
+
+test "an empty wood says how many it would take to get past its birds" {
+  tab = open_tab("/")
+  expect forecasts(tab)[1] == "No eggs here. Jays would eat the first 8,000 to emerge in 1820."
+}
+
 test "eggs given to one wood come out of another" {
   tab = open_tab("/")
   tab.type("Share of the eggs for Willow Creek", "100")

@@ -1,6 +1,6 @@
 .picker { display: grid; grid-template-columns: repeat(17, minmax(0, 1fr)) }
 
-.term { position: relative; display: grid; gap: 2px; padding: 3px 1px 0; border-radius: 4px; cursor: pointer }
+.term { position: relative; display: grid; grid-template-columns: 100%; gap: 2px; padding: 3px 1px 0; border-radius: 4px; cursor: pointer }
 .term input { position: absolute; inset: 0; z-index: 1; width: 100%; height: 100%; margin: 0; opacity: 0; cursor: inherit }
 .term:hover { background: #ffffff14 }
 .term:has(:checked) { background: #ffffff24 }

@@ -1,7 +1,7 @@
 // The controls for one wood's share of a generation.
 import icons { Icon }
 import ./dynasty { Clutch }
-import ./forecast { Outcome }
+import ./forecast
 import ./game
 import ./plans
 import ./term_picker { TermPicker }
@@ -41,12 +41,11 @@ fn label_for(wood: Wood, place: Int) -> Text {
 view ClutchEditor(index: Int, label: Str) {
   clutch = game.plan.clutches.get(index) else return
   spare = game.plan.spare_for(index)
-  outcome = forecast.outcome(game.dynasty.colony(clutch.wood), clutch, game.plan.siblings(index))
 
   <div class="clutch">
     <TermPicker index={index} label={label}/>
     <EggFields index={index} label={label} eggs={clutch.eggs}/>
-    <Forecast clutch={clutch} outcome={outcome}/>
+    <Forecast clutch={clutch} siblings={game.plan.siblings(index)}/>
     if spare > 0 {
       <button
         class="small"
@@ -84,12 +83,17 @@ view EggFields(index: Int, label: Str, eggs: Int) {
   </div>
 }
 
-view Forecast(clutch: Clutch, outcome: Outcome?) {
+view Forecast(clutch: Clutch, siblings: List<Clutch>) {
   year = game.dynasty.year + clutch.term
 
+  colony = game.dynasty.colony(clutch.wood)
+
   <p class="forecast">
-    match outcome {
-      none => "No eggs here."
+    match forecast.outcome(colony, clutch, siblings) {
+      none => {
+        appetite = forecast.appetite(colony, siblings, year).with_commas()
+        "No eggs here. {clutch.wood.birds} would eat the first {appetite} to emerge in {year}."
+      }
       some(fate) if fate.survivors == 0 => <span class="doomed">"{year}: every one is eaten."</span>
       some(fate) => {
         "{year}: {fate.eaten.with_commas()} eaten, "
