@@ -1,0 +1,52 @@
+import ./broods { Brood, Term }
+
+fn swarm(wood: Wood, term: Term, eaten: u32, survivors: u32) -> Swarm {
+  brood = Brood { laid: 1900 - term, term, size: Int(eaten) + survivors }
+  Swarm { wood, emergence: brood.emerge(1900, eaten) }
+}
+
+fn sound_of(swarms: List<Swarm>) -> Recording { record(Summer { year: 1900, swarms }) }
+
+fn volume(samples: [F32]) -> F64 {
+  (math.sum_of(samples, it => F64(it) * F64(it)) / F64(samples.size)).sqrt()
+}
+
+test "a year with nobody above ground is silent" {
+  recording = sound_of([])
+  expect volume(recording.left) == 0.0 and volume(recording.right) == 0.0
+}
+
+test "each tenfold of cicadas is louder and lasts longer" {
+  var before = sound_of([])
+  for digits in 1..=6 {
+    recording = sound_of([swarm(:ridge, 17, 0, u32(10.pow(digits)))])
+    expect volume(recording.left) > volume(before.left) and recording.left.size > before.left.size
+    before = recording
+  }
+}
+
+test "a brood that's all eaten is heard, and then falls silent" {
+  samples = sound_of([swarm(:creek, 13, 5000, 0)]).left
+  expect volume(samples[..samples.size / 2]) > 0.01
+  expect volume(samples[samples.size * 71 / 100..]) == 0.0
+}
+
+test "the largest summer doesn't clip, and has no click at either end" {
+  recording = sound_of(Wood.all.map(wood => swarm(wood, 17, 0, u32(wood.room))))
+  for samples in [recording.left, recording.right] {
+    expect samples.all(it => it.abs() < 0.95)
+    expect samples[0] == 0.0 and samples[samples.size - 1].abs() < 0.001
+  }
+}
+
+test "the orchard is on the left and the forest on the right" {
+  orchard = sound_of([swarm(:orchard, 17, 0, 2000)])
+  forest = sound_of([swarm(:forest, 17, 0, 2000)])
+  expect volume(orchard.left) > volume(orchard.right)
+  expect volume(forest.left) < volume(forest.right)
+}
+
+test "a longer term sings deeper" {
+  expect score.hertz(swarm(:forest, 17, 0, 9)) == 110.0
+  expect score.hertz(swarm(:forest, 7, 0, 9)) == 220.0
+}
