@@ -1,10 +1,14 @@
 import widgets/tooltips
 import ./controls { Controls }
+import ./masthead { Masthead }
 import ./planner { Planner }
+import ./speaker { Speaker, WebAudio }
+
+with Speaker = WebAudio {}
 
 view Page() {
   <main class="dark">
-    <h1>"The Seventeen Year Investment"</h1>
+    <Masthead/>
     <Controls/>
     <Planner/>
     <tooltips.Tooltips/>

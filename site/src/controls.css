@@ -3,6 +3,7 @@ hgroup { display: block; min-width: 0 }
 h2 { margin: 0; font-size: 1.3rem }
 p { margin: 0; font-size: 0.875rem; color: var(--muted-foreground) }
 .lost { color: var(--loss) }
+.primary { min-width: 11.5rem }
 .buttons { display: flex; flex: none; gap: 0.4rem }
 
 @media (width < 800px) {

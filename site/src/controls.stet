@@ -1,28 +1,56 @@
 // The bar that says what to do next, and has the buttons for it.
 import icons { Icon }
 import ./game
+import ./playback
 
 pub view Controls() {
-  <div class="controls"><Choosing/></div>
+  <div class="controls" tabindex="-1">
+    <hgroup>
+      if playback.is_playing { <Waiting/> } else { <Advice/> }
+    </hgroup>
+    <div class="buttons">
+      // No other button ever takes this one's place, so a late click on it does no harm.
+      if playback.is_playing {
+        <button id="skip" on.click={playback.skip()}>
+          <Icon name={icons.skip_forward}/>"Skip"
+        </button>
+      }
+      <BuryButton/>
+    </div>
+  </div>
 }
 
-view Choosing() {
-  spare = game.plan.spare()
-  placed = game.plan.placed()
+view Waiting() {
+  if playback.summer.swarms.is_empty() {
+    <h2>"The woods are silent"</h2>
+    <p>"Your fortune is underground, sipping at the roots."</p>
+  } else {
+    <h2>"Listen"</h2>
+    <p>"The chorus swells as they emerge, and thins as the birds eat."</p>
+  }
+}
 
-  <hgroup>
-    <h2>"You have {game.dynasty.eggs.with_noun("egg", "eggs")} to invest"</h2>
-    if spare > 0 {
-      <p class="lost">"You'll lose {spare.with_noun("egg", "eggs")} left unburied."</p>
-    } else {
-      <p>
-        "Pick a column for the years underground. Gold above the birds survives, and a longer wait lays more."
-      </p>
-    }
-  </hgroup>
-  <div class="buttons">
-    <button id="bury" class="primary" disabled={not game.can_bury} on.click={game.bury()}>
-      <Icon name={icons.shovel}/>"Bury {placed.with_noun("egg", "eggs")}"
-    </button>
-  </div>
+view Advice() {
+  spare = game.plan.spare()
+
+  <h2>"You have {game.dynasty.eggs.with_noun("egg", "eggs")} to invest"</h2>
+  if spare > 0 {
+    <p class="lost">"You'll lose {spare.with_noun("egg", "eggs")} left unburied."</p>
+  } else {
+    <p>
+      "Pick a column for the years underground. Gold above the birds survives, and a longer wait lays more."
+    </p>
+  }
+}
+
+view BuryButton() {
+  <button
+    id="bury"
+    class="primary"
+    disabled={playback.is_playing or not game.can_bury}
+    on.click={playback.bury()}
+  >
+    <Icon name={icons.shovel}/>
+    if playback.is_playing { "Bury" } else { "Bury {game.plan.placed().with_noun("egg", "eggs")}" }
+  </button>
 }

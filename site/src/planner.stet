@@ -1,11 +1,12 @@
 // The desk at which a generation's eggs are divided.
 import ./game
+import ./playback
 import ./term_picker
 import ./wood_card { WoodCard }
 import ./woods { Wood }
 
 pub view Planner() {
-  <section class="planner" aria-label="Plan">
+  <fieldset class="planner" aria-label="Plan" disabled={playback.is_playing}>
     <div class="woods">
       for wood in Wood.all { <WoodCard wood={wood}/> }
     </div>
@@ -21,5 +22,5 @@ pub view Planner() {
         "Change every wood's term together"
       </label>
     </footer>
-  </section>
+  </fieldset>
 }

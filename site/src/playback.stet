@@ -1,0 +1,65 @@
+// Plays years that the game has already decided. A burial is saved at once, so skipping, reloading
+// or listening again can't change what happened.
+import storage
+import ./game
+import ./score
+import ./speaker { Speaker }
+import ./summers
+import ./synth
+
+// The year that's being played, or none while the game waits for the player.
+var playing_year: Int? = none
+
+live sound_setting = storage.slot("has_sound", true)
+
+pub live has_sound = @sound_setting.value
+pub live is_playing = @playing_year is not none
+
+// The dynasty as the page shows it, which is in the past while years are being played.
+pub live shown = if @playing_year is some(year) {
+  game.choices.replay(until: year)
+} else {
+  game.dynasty
+}
+
+pub live summer = summers.summer_of(@shown, @shown.year)
+pub live summers_so_far = summers.all_summers(@shown)
+
+pub fn bury() {
+  if @is_playing or not game.can_bury { return }
+  laid = game.dynasty.year
+  game.bury()
+  play_after(laid)
+}
+
+action play_after(start: Int) {
+  restart if running
+
+  Speaker.wake()
+  Speaker.stop()
+  var year = start
+  while year < game.dynasty.year {
+    year += 1
+    await play_year(year)
+  }
+
+  @playing_year = none
+}
+
+fn play_year(year: Int) {
+  @playing_year = year
+  if @has_sound and not @summer.swarms.is_empty() { Speaker.play(synth.record(@summer)) }
+  await sleep(Duration.from_ms((1000.0 * score.seconds(@summer)).round().to_int_clamped(0)))
+  Speaker.stop()
+}
+
+pub fn skip() {
+  play_after.stop()
+  Speaker.stop()
+  @playing_year = none
+}
+
+pub fn toggle_sound() {
+  @sound_setting.set(not @has_sound)
+  Speaker.stop()
+}

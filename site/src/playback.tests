@@ -1,0 +1,83 @@
+import test_tabs { css, open_tab, wait }
+import ./helpers { open_game, text_of }
+
+data QuietSpeaker {}
+
+QuietSpeaker is Speaker {
+  fn wake(self) {}
+
+  fn play(self, _recording: synth.Recording) {}
+
+  fn stop(self) {}
+}
+
+with test_tabs, Speaker = QuietSpeaker {}
+
+// The seconds that each sound lasted, which tell how many sang: 2.01 for 400, and 1.89 for 250.
+fn heard() -> List<Text> {
+  Speaker.play.calls.map(it => (F64(it.args.recording.left.size) / 44_100.0).to_fixed(2))
+}
+
+test "sixteen years pass in silence, and the seventeenth is heard" {
+  tab = open_game([])
+  tab.click("Bury 400 eggs")
+  wait(2500ms)
+  expect text_of(tab, "#nymphs") == "400" and text_of(tab, "#record") == "0"
+  expect heard().is_empty()
+  wait(100ms)
+  expect text_of(tab, "#nymphs") == "0" and text_of(tab, "#record") == "340"
+  wait(1m)
+  expect heard() == ["2.01"] and tab.is_enabled("Bury 1,428 eggs")
+}
+
+test "a brood that's still underground isn't heard with one that has emerged" {
+  tab = open_game([])
+  tab.click("Add a cycle in Orchard")
+  tab.type("Share of the eggs for Orchard, cycle 2", "250")
+  tab.click("Bury 400 eggs")
+  wait(1m)
+  expect heard() == ["1.89"] and text_of(tab, "#nymphs") == "150"
+}
+
+test "a double click buries one generation, and the plan is locked while it plays" {
+  tab = open_game([])
+  tab.double_click("Bury 400 eggs")
+  expect tab.is_disabled(css("#bury")) and tab.is_disabled("Eggs in Orchard")
+  wait(1m)
+  expect heard() == ["2.01"]
+}
+
+test "skipping cuts the sound short, and gives the same eggs" {
+  tab = open_game([])
+  tab.click("Bury 400 eggs")
+  wait(3s)
+  stops = Speaker.stop.calls.size
+  tab.click("Skip")
+  expect Speaker.stop.calls.size == stops + 1 and tab.is_enabled("Bury 1,428 eggs")
+}
+
+test "a reload in the middle of a term loses nothing" {
+  tab = open_game([])
+  tab.click("Bury 400 eggs")
+  wait(1s)
+  tab.reload()
+  expect tab.is_enabled("Bury 1,428 eggs")
+}
+
+test "the sound stays off once it's turned off" {
+  tab = open_game([])
+  tab.click("Sound")
+  tab.reload()
+  tab.click("Bury 400 eggs")
+  wait(6s)
+  expect heard().is_empty() and tab.is_enabled("Bury 1,428 eggs")
+}
+
+test "a burial in another tab replaces this one's half-made plan" {
+  first = open_game([])
+  second = open_tab("/")
+  first.click("Add a cycle in Orchard")
+  second.click("Bury 400 eggs")
+  wait(1s)
+  expect first.value("Eggs in Orchard") == "1428" and first.count(css(".clutch")) == 4
+}
