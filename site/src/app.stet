@@ -2,6 +2,7 @@ import widgets/tooltips
 import ./controls { Controls }
 import ./masthead { Masthead }
 import ./planner { Planner }
+import ./scene { Scene }
 import ./speaker { Speaker, WebAudio }
 
 with Speaker = WebAudio {}
@@ -9,6 +10,7 @@ with Speaker = WebAudio {}
 view Page() {
   <main class="dark">
     <Masthead/>
+    <Scene/>
     <Controls/>
     <Planner/>
     <tooltips.Tooltips/>

@@ -9,12 +9,6 @@ pub view Controls() {
       if playback.is_playing { <Waiting/> } else { <Advice/> }
     </hgroup>
     <div class="buttons">
-      // No other button ever takes this one's place, so a late click on it does no harm.
-      if playback.is_playing {
-        <button id="skip" on.click={playback.skip()}>
-          <Icon name={icons.skip_forward}/>"Skip"
-        </button>
-      }
       <BuryButton/>
     </div>
   </div>

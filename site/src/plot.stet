@@ -1,0 +1,71 @@
+// One wood in cross-section: its birds, its trees, and the broods among its roots.
+import ./broods { Brood }
+import ./playback
+import ./scenery { ground, height, width }
+import ./woods { Wood }
+
+pub view Plot(wood: Wood) {
+  live colony = playback.shown.colony(wood)
+  live appetite = @colony.appetite(@colony.year)
+
+  <svg
+    id="plot-{wood.name}"
+    class="plot-{wood.name}"
+    viewBox="0 0 {width} {height}"
+    preserveAspectRatio="xMidYMax slice"
+    role="img"
+    aria-label="{wood.title}, with {@colony.nymphs().with_commas()} underground"
+  >
+    <Trees wood={wood}/>
+    for number in 0..scenery.birds_for(@appetite.resident, wood) {
+      <Bird wood={wood} number={2 * number} is_boom={false}/>
+    }
+    for number in 0..scenery.birds_for(@appetite.boom, wood) {
+      <Bird wood={wood} number={2 * number + 1} is_boom={true}/>
+    }
+    for brood in @colony.buried key "{brood.laid} {brood.term} {brood.is_hybrid}" {
+      <Nymphs brood={brood} year={@colony.year}/>
+    }
+    if @colony.buried.min_by(it => it.due()) is some(next) {
+      count = @colony.buried.filter(it => it.due() == next.due()).sum(it => it.size)
+      <text x={width / 2.0} y="4" style.translate="0px {scenery.depth(next, @colony.year)}px">
+        "{count.with_commas()} due {next.due()}"
+      </text>
+    }
+  </svg>
+}
+
+view Trees(wood: Wood) {
+  live stand = scenery.stand(wood)
+
+  <g>
+    <path class="roots" d={@stand.roots}/>
+    <path class="trunks" d={@stand.trunks}/>
+    for layer, leaves in @stand.leaves key layer { <path class="leaves-{layer}" d={leaves}/> }
+    if wood == :creek { <path class="water" d="M168 {ground - 1.0}q26 22 52 0z"/> }
+  </g>
+}
+
+view Bird(wood: Wood, number: Int, is_boom: Bool) {
+  (x, y) = scenery.bird_place(wood, number)
+
+  <g transform="translate({x} {y}) scale({0.7 + 0.13 * F64(Int(wood))})">
+    <path
+      class="bird"
+      class.boom={is_boom}
+      style.animation-delay="{-370 * number}ms"
+      d="M-8-3Q-3-5 0-1Q3-5 8-3Q3-2 0 2Q-3-2-8-3"
+    />
+  </g>
+}
+
+view Nymphs(brood: Brood, year: Int) {
+  live dots = scenery.nymphs(brood)
+
+  <path
+    class="nymphs"
+    class.hybrid={brood.is_hybrid}
+    d={@dots}
+    style.translate="0px {scenery.depth(brood, year)}px"
+  />
+}

@@ -1,0 +1,38 @@
+// The four woods side by side, in the year that's being shown.
+import icons { Icon }
+import ./broods { first_year }
+import ./playback
+import ./plot { Plot }
+import ./score
+import ./summers { Summer }
+import ./woods { Wood }
+
+pub view Scene() {
+  <section class="scene" aria-label="The woods" tabindex="-1">
+    <div class="glow" style.opacity={score.magnitude(F64(playback.summer.emerged()))}></div>
+    <svg class="hills" viewBox="0 0 1200 280" preserveAspectRatio="none" aria-hidden="true">
+      <path d="M0 138Q110 104 250 130T520 112T830 92T1200 96V176H0"/>
+      <path d="M0 158Q160 132 330 154T660 132T960 136T1200 122V176H0"/>
+    </svg>
+    <div class="soil"></div>
+    for wood in Wood.all { <Plot wood={wood}/> }
+    <div class="caption">
+      <p id="year">"{playback.shown.year}"</p>
+      <p id="report" role="status">{report(playback.summer)}</p>
+    </div>
+    // This is kept away from the other buttons, so that a late click on it does no harm.
+    if playback.is_playing {
+      <button class="small" autofocus on.click={playback.skip()}>
+        <Icon name={icons.skip_forward}/>"Skip"
+      </button>
+    }
+  </section>
+}
+
+fn report(summer: Summer) -> Text {
+  if summer.year == first_year { return "A few eggs, and all the time in the world." }
+  if summer.swarms.is_empty() { return "" }
+
+  "{summers.describe(summer.survivors())}: {summer.emerged().with_commas()} emerged, "
+    + "{summer.eaten().with_commas()} eaten, {summer.survivors().with_commas()} survived."
+}

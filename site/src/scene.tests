@@ -1,0 +1,27 @@
+import test_tabs { css, wait }
+import ./dynasty { Clutch }
+import ./helpers { open_game, text_of }
+
+with test_tabs
+
+test "a brood is drawn in its own wood, climbing until it emerges" {
+  tab = open_game([])
+  tab.click("Bury 400 eggs")
+  wait(1s)
+  expect text_of(tab, "#year") == "1810" and text_of(tab, "#plot-orchard text") == "400 due 1820"
+  expect tab.attribute(css(".nymphs"), "style") == "translate: 0px 234px;"
+  wait(800ms)
+  expect tab.attribute(css(".nymphs"), "style") == "translate: 0px 210px;"
+  wait(1s)
+  expect tab.count(css(".nymphs")) == 0
+  expect text_of(tab, "#report") == "A whisper: 400 emerged, 60 eaten, 340 survived."
+}
+
+test "the sky has more birds at their peak, and more again in a boom" {
+  tab = open_game([[Clutch { wood: :orchard, term: 17, eggs: 400 }]])
+  expect tab.count(css("#plot-orchard .bird")) == 2
+  tab.click("Bury 1,428 eggs")
+  wait(200ms)
+  expect text_of(tab, "#year") == "1822"
+  expect tab.count(css("#plot-orchard .bird")) == 14 and tab.count(css(".bird.boom")) == 4
+}
