@@ -5,6 +5,7 @@ import ./playback
 import ./plot { Plot }
 import ./score
 import ./summers { Summer }
+import ./swarms { Swarms }
 import ./woods { Wood }
 
 pub view Scene() {
@@ -16,6 +17,9 @@ pub view Scene() {
     </svg>
     <div class="soil"></div>
     for wood in Wood.all { <Plot wood={wood}/> }
+    if not playback.summer.swarms.is_empty() {
+      <Swarms key="{playback.summer.year} {playback.summer.survivors()}" summer={playback.summer}/>
+    }
     <div class="caption">
       <p id="year">"{playback.shown.year}"</p>
       <p id="report" role="status">{report(playback.summer)}</p>
