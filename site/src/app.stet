@@ -1,5 +1,7 @@
 import widgets/tooltips
+import ./chronicle { Chronicle }
 import ./controls { Controls }
+import ./ledger { Ledger }
 import ./masthead { Masthead }
 import ./planner { Planner }
 import ./scene { Scene }
@@ -11,8 +13,10 @@ view Page() {
   <main class="dark">
     <Masthead/>
     <Scene/>
+    <Chronicle/>
     <Controls/>
     <Planner/>
+    <Ledger/>
     <tooltips.Tooltips/>
   </main>
 }

@@ -12,3 +12,16 @@ pub fn open_game(generations: List<List<Clutch>>) -> BrowserTab {
   tab.set_frame_rate(2)
   tab
 }
+
+// The third of these generations is laid in 1824 for 13 years, and so meets a 17-year brood in
+// 1837.
+pub fn overlapping_generations() -> List<List<Clutch>> {
+  [
+    [Clutch { wood: :orchard, term: 17, eggs: 400 }],
+    [
+      Clutch { wood: :orchard, term: 17, eggs: 1000 },
+      Clutch { wood: :orchard, term: 4, eggs: 428 },
+    ],
+    [Clutch { wood: :orchard, term: 13, eggs: 500 }],
+  ]
+}

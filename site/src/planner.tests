@@ -1,4 +1,5 @@
 import test_tabs { BrowserTab, css, open_tab }
+import ./helpers
 
 with test_tabs
 
@@ -77,4 +78,15 @@ test "a wood can be split among three cycles, and joined again" {
   expect not tab.is_visible("Add a cycle in Orchard")
   tab.click("Remove Orchard, cycle 2")
   expect tab.value("Eggs in Orchard") == "300" and tab.is_checked("15 years in Orchard, cycle 2")
+}
+
+test "the forecast warns of an overlap, and the chart shows a boom" {
+  tab = helpers.open_game(helpers.overlapping_generations()[..2])
+  tab.type("Share of the eggs for Orchard", "500")
+  tab.click("13 years in Orchard")
+  expect forecasts(tab)[0]
+    == "1837: 50 eaten, 450 survive. 150 interbreed and lose the beat. The rest lay 3.4 each: 1,020 eggs."
+
+  // In 1827 that's 60% of a glut of 100 and all of one of 128, on a scale of 1,500.
+  expect bar(tab, 3, "boom") == "height: 12.5%;"
 }

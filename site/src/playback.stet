@@ -1,6 +1,7 @@
 // Plays years that the game has already decided. A burial is saved at once, so skipping, reloading
 // or listening again can't change what happened.
 import storage
+import ./broods { first_year }
 import ./game
 import ./score
 import ./speaker { Speaker }
@@ -31,6 +32,8 @@ pub fn bury() {
   game.bury()
   play_after(laid)
 }
+
+pub fn listen_from_start() { play_after(first_year) }
 
 action play_after(start: Int) {
   restart if running

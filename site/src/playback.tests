@@ -81,3 +81,13 @@ test "a burial in another tab replaces this one's half-made plan" {
   wait(1s)
   expect first.value("Eggs in Orchard") == "1428" and first.count(css(".clutch")) == 4
 }
+
+test "hearing it all plays each summer again, and keeps the plan that was being made" {
+  tab = open_game(helpers.overlapping_generations())
+  tab.click("5 years in Orchard")
+  tab.click("Hear it all")
+  expect text_of(tab, "#year") == "1804" and text_of(tab, "#record") == "0"
+  wait(1m)
+  expect heard() == ["2.01", "2.03", "2.40"]
+  expect text_of(tab, "#year") == "1837" and tab.is_checked("5 years in Orchard")
+}
