@@ -1,11 +1,15 @@
+import widgets/dialog
 import widgets/tooltips
 import ./chronicle { Chronicle }
 import ./controls { Controls }
+import ./game
 import ./ledger { Ledger }
 import ./masthead { Masthead }
 import ./planner { Planner }
+import ./playback
 import ./scene { Scene }
 import ./speaker { Speaker, WebAudio }
+import ./verdict { Milestone, Verdict }
 
 with Speaker = WebAudio {}
 
@@ -14,9 +18,15 @@ view Page() {
     <Masthead/>
     <Scene/>
     <Chronicle/>
-    <Controls/>
-    <Planner/>
+    if game.dynasty.is_over() and not playback.is_playing {
+      <Verdict/>
+    } else {
+      <Milestone/>
+      <Controls/>
+      <Planner/>
+    }
     <Ledger/>
     <tooltips.Tooltips/>
+    <dialog.ConfirmDialog/>
   </main>
 }

@@ -4,6 +4,7 @@ h2 { margin: 0; font-size: 1.3rem }
 p { margin: 0; font-size: 0.875rem; color: var(--muted-foreground) }
 .lost { color: var(--loss) }
 .primary { min-width: 11.5rem }
+.ride { min-width: 8rem }
 .buttons { display: flex; flex: none; gap: 0.4rem }
 
 @media (width < 800px) {

@@ -9,6 +9,8 @@ pub view Controls() {
       if playback.is_playing { <Waiting/> } else { <Advice/> }
     </hgroup>
     <div class="buttons">
+      <TakeBackButton/>
+      <RideButton/>
       <BuryButton/>
     </div>
   </div>
@@ -35,6 +37,28 @@ view Advice() {
       "Pick a column for the years underground. Gold above the birds survives, and a longer wait lays more."
     </p>
   }
+}
+
+pub view TakeBackButton() {
+  <button
+    class="ghost"
+    disabled={playback.is_playing or game.choices.generations.is_empty()}
+    on.click={game.take_back()}
+  >
+    <Icon name={icons.undo_2}/>"Take back"
+  </button>
+}
+
+view RideButton() {
+  <button
+    class="ride"
+    data-tip="Bury this plan, and let each generation repeat its parents' term"
+    disabled={not playback.is_riding and (playback.is_playing or not game.can_bury)}
+    on.click={playback.toggle_riding()}
+  >
+    <Icon name={if playback.is_riding { icons.hand } else { icons.repeat }}/>
+    if playback.is_riding { "Stop riding" } else { "Let it ride" }
+  </button>
 }
 
 view BuryButton() {

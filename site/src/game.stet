@@ -50,6 +50,15 @@ pub fn bury() {
   save(Journal { ..@choices, generations: @choices.generations + [@plan.to_bury()] })
 }
 
+pub fn take_back() {
+  var earlier = copy @choices
+  clutches = earlier.generations.pop() else return
+  save(earlier)
+  @draft = Plan.for_clutches(@dynasty, clutches)
+}
+
+pub fn start_over(peak_year: u16) { save(Journal { peak_year }) }
+
 fn save(changed: Journal) {
   @saved.set(changed)
   @draft = none

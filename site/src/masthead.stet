@@ -3,6 +3,7 @@ import icons { Icon }
 import ./broods { last_year }
 import ./playback
 import ./summers
+import ./verdict
 
 pub view Masthead() {
   <header>
@@ -20,6 +21,9 @@ pub view Masthead() {
     <div class="tools">
       <button class="ghost" aria-pressed={playback.has_sound} on.click={playback.toggle_sound()}>
         <Icon name={if playback.has_sound { icons.volume_2 } else { icons.volume_x }}/>"Sound"
+      </button>
+      <button class="ghost" on.click={verdict.new_game()}>
+        <Icon name={icons.sprout}/>"New game"
       </button>
     </div>
   </header>

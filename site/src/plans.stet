@@ -33,6 +33,26 @@ pub fn Plan.by_habit(dynasty: Dynasty) -> Plan {
   plan
 }
 
+// The plan that buries these clutches, so that a burial that's taken back can be adjusted.
+pub fn Plan.for_clutches(dynasty: Dynasty, clutches: [Clutch]) -> Plan {
+  var plan = Plan.by_habit(dynasty)
+  for edit clutch in plan.clutches { clutch.eggs = 0 }
+  if clutches.first() is some(first) { plan.set_term_everywhere(first.term) }
+  for clutch in clutches {
+    var index = Int(clutch.wood)
+    if plan.clutches[index].eggs > 0 {
+      term = plan.free_term(clutch.wood) else continue
+      index = plan.clutches.size
+      plan.clutches.push(Clutch { wood: clutch.wood, term, eggs: 0 })
+    }
+
+    plan.set_term(index, clutch.term)
+    plan.set_eggs(index, clutch.eggs)
+  }
+
+  plan
+}
+
 pub fn is_extra(index: Int) -> Bool { index >= Wood.all.size }
 
 pub fn Plan.placed(self) -> Count { @clutches.sum(it => it.eggs) }

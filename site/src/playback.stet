@@ -11,6 +11,9 @@ import ./synth
 // The year that's being played, or none while the game waits for the player.
 var playing_year: Int? = none
 
+// While this is true, each new generation is buried by habit, without asking the player.
+pub var is_riding = false
+
 live sound_setting = storage.slot("has_sound", true)
 
 pub live has_sound = @sound_setting.value
@@ -33,6 +36,11 @@ pub fn bury() {
   play_after(laid)
 }
 
+pub fn toggle_riding() {
+  @is_riding = not @is_riding and game.can_bury
+  if @is_riding { bury() }
+}
+
 pub fn listen_from_start() { play_after(first_year) }
 
 action play_after(start: Int) {
@@ -44,9 +52,10 @@ action play_after(start: Int) {
   while year < game.dynasty.year {
     year += 1
     await play_year(year)
+    if @is_riding and year == game.dynasty.year { game.bury() }
   }
 
-  @playing_year = none
+  finish()
 }
 
 fn play_year(year: Int) {
@@ -58,8 +67,13 @@ fn play_year(year: Int) {
 
 pub fn skip() {
   play_after.stop()
+  finish()
+}
+
+fn finish() {
   Speaker.stop()
   @playing_year = none
+  @is_riding = false
 }
 
 pub fn toggle_sound() {

@@ -1,0 +1,79 @@
+import test_tabs { BrowserTab, becomes_true, css, wait }
+import ./helpers { open_game, overlapping_generations, text_of }
+
+with test_tabs
+
+fn bury_and_skip(tab: BrowserTab) {
+  tab.click(css("#bury"))
+  tab.click("Skip")
+}
+
+test "a fatal burial ends the game, and taking it back restores its plan" {
+  tab = open_game([])
+  expect tab.is_disabled("Take back")
+  tab.type("Share of the eggs for Old Forest", "400")
+  tab.click("9 years in Old Forest")
+  tab.click("Add a cycle in Old Forest")
+  bury_and_skip(tab)
+  expect tab.is_visible("The woods fell silent in 1820")
+  expect text_of(tab, "#totals")
+    == "Your dynasty sang for 2 summers in 17 years, and its best had 0 survivors."
+  tab.click("Take back")
+  expect text_of(tab, "#year") == "1803" and tab.is_checked("9 years in Old Forest")
+  expect tab.value("Eggs in Orchard") == "0" and tab.value("Eggs in Old Forest, cycle 2") == "200"
+}
+
+test "a number that's still being typed counts when the eggs are buried" {
+  tab = open_game([])
+  tab.type("Eggs in Orchard", "100")
+  bury_and_skip(tab)
+  expect tab.is_visible("You have 168 eggs to invest")
+}
+
+test "a ride that's stopped hands over the next generation" {
+  tab = open_game([])
+  tab.click("Let it ride")
+  wait(6s)
+  tab.click("Stop riding")
+  wait(20s)
+  expect text_of(tab, "#year") == "1837" and tab.is_enabled("Bury 5,367 eggs")
+}
+
+test "habit alone lasts to 2024, but doesn't win" {
+  set_time_limit(120s)
+  tab = open_game([])
+  tab.click("Let it ride")
+  expect becomes_true(3m, () => tab.is_visible("Still singing in 2024, but short of a million"))
+  expect tab.has_text(css("#totals"), "for 13 summers in 221 years")
+}
+
+test "a new game asks first, and stops the years that are playing" {
+  tab = open_game(overlapping_generations())
+  tab.click("New game")
+  tab.click("Cancel")
+  expect text_of(tab, "#year") == "1837"
+  tab.click("Let it ride")
+  tab.click("New game")
+  tab.click("Start again")
+  wait(10s)
+  expect text_of(tab, "#year") == "1803" and tab.is_enabled("Bury 400 eggs")
+}
+
+test "a new game has other birds, and trying again has the same" {
+  tab = open_game([])
+  first = text_of(tab, ".forecast")
+  tab.type("Share of the eggs for Old Forest", "400")
+  bury_and_skip(tab)
+  tab.click("Try the same woods again")
+  tab.click("Start again")
+  expect text_of(tab, ".forecast") == first
+  tab.click("New game")
+  expect text_of(tab, ".forecast") != first
+}
+
+test "a save that can't be read gives a new game" {
+  tab = open_game([])
+  tab.store(:local, "journal", `{"generations": [[{"wood": "orchard", "term": 0, "eggs": -4}]]}`)
+  tab.reload()
+  expect tab.is_enabled("Bury 400 eggs")
+}
