@@ -30,7 +30,9 @@ view Advice() {
   spare = game.plan.spare()
 
   <h2>"You have {game.dynasty.eggs.with_noun("egg", "eggs")} to invest"</h2>
-  if spare > 0 {
+  if spare > 0 and game.plan.fills_every_wood() {
+    <p>"Every wood is full, so there's no room for the other {spare.with_commas()}."</p>
+  } else if spare > 0 {
     <p class="lost">"You'll lose {spare.with_noun("egg", "eggs")} left unburied."</p>
   } else {
     <p>

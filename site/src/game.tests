@@ -77,3 +77,24 @@ test "a save that can't be read gives a new game" {
   tab.reload()
   expect tab.is_enabled("Bury 400 eggs")
 }
+
+// These figures come from a separate model of the rules.
+test "ten well-timed generations win the first game" {
+  set_time_limit(120s)
+  tab = open_game([])
+  for term in [17, 16, 17, 17, 12, 17, 17, 17, 14, 14] {
+    expect tab.count(css(".milestone")) == 0
+    tab.click("{term} years in Orchard")
+    bury_and_skip(tab)
+  }
+
+  expect tab.is_visible("You did it: a million survived the summer of 1961.")
+  expect text_of(tab, "#record") == "1,122,485"
+  expect tab.is_visible("Every wood is full, so there's no room for the other 2,723,446.")
+
+  // The last term is cut to the seven years that are left.
+  for _ in 0..4 { bury_and_skip(tab) }
+  expect tab.is_checked("7 years in Orchard") and tab.count(css("#plan-orchard .term")) == 7
+  bury_and_skip(tab)
+  expect tab.is_visible("A million voices, first heard in 1961")
+}

@@ -7,8 +7,8 @@ import ./dynasty { Clutch, Dynasty }
 // The birds' four rhythms line up once in this many years, so there are as many different games.
 pub const alignments = 252
 
-// In the first game, a 17-year brood meets the wrens at their fewest.
-pub const first_peak_year = 1802
+// The first game is a gentle one, in which the first 17-year brood meets the wrens at their fewest.
+pub const first_peak_year = 1814
 
 pub data Journal { peak_year: u16 = first_peak_year, generations: List<List<Clutch>> = [] }
 pub Journal is Json

@@ -103,6 +103,8 @@ pub fn Plan.spare_for(self, index: Int) -> Count {
   min(@spare(), @room_left(@clutches[index].wood))
 }
 
+pub fn Plan.fills_every_wood(self) -> Bool { Wood.all.all(wood => @room_left(wood) == 0) }
+
 pub fn Plan.add_spare_eggs(edit self, index: Int) { @clutches[index].eggs += @spare_for(index) }
 
 pub fn Plan.allows_term(self, index: Int, term: Term) -> Bool {
