@@ -1,4 +1,4 @@
-import test_tabs { css }
+import test_tabs { becomes_true, css }
 import ./helpers { open_game, overlapping_generations, text_of }
 
 with test_tabs
@@ -28,4 +28,18 @@ test "the waveform has a burst for each summer, and a dot for each brood to come
     path = tab.attribute(css(".track g:first-of-type .{part}"), "d") else ""
     expect path.starts_with("M1817 0Q1820 0 1820 -{reach}Q")
   }
+}
+
+test "the saved chorus is sixteen years of exact silence, and then a summer" {
+  tab = open_game(overlapping_generations()[..1])
+  tab.click("Save the chorus")
+  expect becomes_true(10s, () => tab.downloads().size == 1)
+  file = tab.downloads()[0]
+  expect file.name == "cicadas-1803-1820.wav" and file.body.starts_with("RIFF")
+  expect file.body.le32(40) == u32(file.body.size - 44)
+
+  // A silent year has 7,040 samples in each of two channels, of two bytes each.
+  summer_start = 44 + 16 * 7040 * 4
+  expect file.body[44..summer_start].all(it => it == 0)
+  expect file.body[summer_start..summer_start + 20_000].any(it => it != 0)
 }
