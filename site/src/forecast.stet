@@ -4,8 +4,9 @@ import ./birds { Appetite }
 import ./breeding
 import ./broods { Term, last_year, longest_term }
 import ./colony { Colony }
-import ./dynasty { Clutch }
+import ./dynasty { Clutch, Dynasty }
 import ./feast { Count }
+import ./plans { Plan }
 
 // A year that a clutch could emerge in. `company` is how many others would come up in its wood.
 pub data Prospect { key term: Term, year: Int, appetite: Appetite, company: Count }
@@ -46,4 +47,15 @@ pub fn outcome(colony: Colony, clutch: Clutch, siblings: [Clutch]) -> Outcome? {
     interbred: breeding.interbred(own, summer),
     eggs: breeding.true_eggs(own, summer),
   }
+}
+
+// The eggs that a whole plan will give the player back.
+pub fn payout(dynasty: Dynasty, plan: Plan) -> Count {
+  var eggs: Count = 0
+  for index, clutch in plan.clutches {
+    fate = outcome(dynasty.colony(clutch.wood), clutch, plan.siblings(index)) else continue
+    eggs += fate.eggs
+  }
+
+  eggs
 }

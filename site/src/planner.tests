@@ -90,3 +90,11 @@ test "the forecast warns of an overlap, and the chart shows a boom" {
   // In 1827 that's 60% of a glut of 100 and all of one of 128, on a scale of 1,500.
   expect bar(tab, 3, "boom") == "height: 12.5%;"
 }
+
+test "the plan's return adds up its clutches" {
+  tab = helpers.open_game(helpers.overlapping_generations()[..1])
+  tab.click("Add a cycle in Orchard")
+
+  // In 1836, 654 lay 2,616. They feed a boom that eats 82, so in 1837, 482 lay 2,024.
+  expect tab.is_visible("This plan returns 4,640")
+}
