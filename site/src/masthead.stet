@@ -1,6 +1,7 @@
 // The page's title, the dynasty's main figures, and the buttons that are always there.
 import icons { Icon }
 import ./broods { last_year }
+import ./help { HelpButton }
 import ./playback
 import ./summers
 import ./verdict
@@ -22,6 +23,7 @@ pub view Masthead() {
       <button class="ghost" aria-pressed={playback.has_sound} on.click={playback.toggle_sound()}>
         <Icon name={if playback.has_sound { icons.volume_2 } else { icons.volume_x }}/>"Sound"
       </button>
+      <HelpButton/>
       <button class="ghost" on.click={verdict.new_game()}>
         <Icon name={icons.sprout}/>"New game"
       </button>
