@@ -1,4 +1,4 @@
-svg { position: relative; width: 100%; height: 100%; min-height: 0 }
+svg { position: relative; width: 100%; height: 100%; min-height: 0; overflow: visible }
 
 .plot-orchard { --leaf: #7d9548 }
 .plot-creek { --leaf: #5f9168 }
@@ -18,6 +18,12 @@ svg { position: relative; width: 100%; height: 100%; min-height: 0 }
 .nymphs.hybrid { stroke: var(--overlap) }
 .nymphs, text { transition: translate 0.16s linear }
 text { fill: #fff3d9; stroke: #1a110d; stroke-width: 5; stroke-linejoin: round; paint-order: stroke; font-size: 11.5px; font-weight: 600; text-anchor: middle }
+
+/* A narrow screen shows only the middle of each plot, so the wood is drawn closer together. */
+.wildlife { scale: var(--squeeze, 1) calc((1 + var(--squeeze, 1)) / 2); transform-origin: 150px 176px }
+.nymphs { scale: var(--squeeze, 1) 1; transform-origin: 150px 0 }
+@media (width < 760px) { svg { --squeeze: 0.75 } }
+@media (width < 540px) { svg { --squeeze: 0.5 } text { font-size: 14.5px } }
 
 @keyframes glide { from { translate: -12px 3px } to { translate: 12px -3px } }
 @keyframes flap { to { scale: 1 0.45 } }

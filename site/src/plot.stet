@@ -16,19 +16,21 @@ pub view Plot(wood: Wood) {
     role="img"
     aria-label="{wood.title}, with {@colony.nymphs().with_commas()} underground"
   >
-    <Trees wood={wood}/>
-    for number in 0..scenery.birds_for(@appetite.resident, wood) {
-      <Bird wood={wood} number={2 * number} is_boom={false}/>
-    }
-    for number in 0..scenery.birds_for(@appetite.boom, wood) {
-      <Bird wood={wood} number={2 * number + 1} is_boom={true}/>
-    }
+    <g class="wildlife">
+      <Trees wood={wood}/>
+      for number in 0..scenery.birds_for(@appetite.resident, wood) {
+        <Bird wood={wood} number={2 * number} is_boom={false}/>
+      }
+      for number in 0..scenery.birds_for(@appetite.boom, wood) {
+        <Bird wood={wood} number={2 * number + 1} is_boom={true}/>
+      }
+    </g>
     for brood in @colony.buried key "{brood.laid} {brood.term} {brood.is_hybrid}" {
       <Nymphs brood={brood} year={@colony.year}/>
     }
     if @colony.buried.min_by(it => it.due()) is some(next) {
       count = @colony.buried.filter(it => it.due() == next.due()).sum(it => it.size)
-      <text x={width / 2.0} y="4" style.translate="0px {scenery.depth(next, @colony.year)}px">
+      <text x={width / 2.0} y="-11" style.translate="0px {scenery.depth(next, @colony.year)}px">
         "{count.with_commas()} due {next.due()}"
       </text>
     }

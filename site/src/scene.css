@@ -4,7 +4,7 @@
   grid-template: minmax(0, 1fr) / repeat(4, minmax(0, 1fr));
   width: 100%;
   aspect-ratio: 1200 / 280;
-  min-height: 14rem;
+  min-height: 11rem;
   overflow: hidden;
   border-radius: var(--radius);
   background: linear-gradient(#1b2a4a, #4a5f86 30%, #a8909a 52%, #d9a988 63%, transparent 63%);
@@ -18,7 +18,10 @@
 /* The soil starts at scenery.stet's `ground`. */
 .soil { top: calc(100% * 175 / 280); background: linear-gradient(#33452a 4px, #3a281d 5px, #2b1d16 45%, #1d1410) }
 
-.caption { position: absolute; top: 0.5rem; left: 1rem; color: #fff6e4; text-shadow: 0 1px 6px #0009 }
-.caption p { margin: 0; font-size: 0.9rem }
-#year { font: clamp(1.8rem, 4vw, 3rem) / 1.05 var(--font-heading); font-variant-numeric: lining-nums tabular-nums }
+p { position: absolute; left: 0.9rem; margin: 0; color: #fff6e4 }
+#report { top: 3.7rem; font-size: 0.875rem }
+#report span { display: block; padding: 0.1rem 0.55rem; border-radius: 6px; background: #1a1226d0 }
+#year { top: 0.4rem; text-shadow: 0 0 8px #1a1226, 0 0 3px #1a1226; font: clamp(1.8rem, 4vw, 3rem) / 1.05 var(--font-heading); font-variant-numeric: lining-nums tabular-nums }
 button { position: absolute; top: 0.7rem; right: 0.7rem; background: #14120fcc }
+
+@media (width < 900px) { #report { inset: auto auto 0.3rem 0.3rem; font-size: 0.7rem } }

@@ -20,10 +20,10 @@ pub view Scene() {
     if not playback.summer.swarms.is_empty() {
       <Swarms key="{playback.summer.year} {playback.summer.survivors()}" summer={playback.summer}/>
     }
-    <div class="caption">
-      <p id="year">"{playback.shown.year}"</p>
-      <p id="report" role="status">{report(playback.summer)}</p>
-    </div>
+    <p id="year">"{playback.shown.year}"</p>
+    <p id="report" role="status">
+      if report(playback.summer) is some(text) { <span>{text}</span> }
+    </p>
     // This is kept away from the other buttons, so that a late click on it does no harm.
     if playback.is_playing {
       <button class="small" autofocus on.click={playback.skip()}>
@@ -33,9 +33,9 @@ pub view Scene() {
   </section>
 }
 
-fn report(summer: Summer) -> Text {
+fn report(summer: Summer) -> Text? {
   if summer.year == first_year { return "A few eggs, and all the time in the world." }
-  if summer.swarms.is_empty() { return "" }
+  if summer.swarms.is_empty() { return none }
 
   "{summers.describe(summer.survivors())}: {summer.emerged().with_commas()} emerged, "
     + "{summer.eaten().with_commas()} eaten, {summer.survivors().with_commas()} survived."
