@@ -14,14 +14,15 @@ svg { position: relative; width: 100%; height: 100%; min-height: 0; overflow: vi
 .bird { fill: #0f1424; stroke: #c9d8f066; stroke-width: 0.5; animation: glide 6s ease-in-out infinite alternate, flap 0.5s ease-in-out infinite alternate }
 .bird.boom { fill: #b5301c; stroke: #ffb09a88 }
 
-.nymphs { fill: none; stroke: var(--cicada); stroke-width: 1.7; stroke-linecap: round; opacity: 0.85 }
+.nymphs, .planned { fill: none; stroke: var(--cicada); stroke-width: 1.7; stroke-linecap: round; opacity: 0.85 }
+.planned { stroke: #fff3d9; opacity: 0.55 }
 .nymphs.hybrid { stroke: var(--overlap) }
 .nymphs, text { transition: translate 0.16s linear }
 text { fill: #fff3d9; stroke: #1a110d; stroke-width: 5; stroke-linejoin: round; paint-order: stroke; font-size: 11.5px; font-weight: 600; text-anchor: middle }
 
 /* A narrow screen shows only the middle of each plot, so the wood is drawn closer together. */
 .wildlife { scale: var(--squeeze, 1) calc((1 + var(--squeeze, 1)) / 2); transform-origin: 150px 176px }
-.nymphs { scale: var(--squeeze, 1) 1; transform-origin: 150px 0 }
+.nymphs, .planned { scale: var(--squeeze, 1) 1; transform-origin: 150px 0 }
 @media (width < 760px) { svg { --squeeze: 0.75 } }
 @media (width < 540px) { svg { --squeeze: 0.5 } text { font-size: 14.5px } }
 

@@ -1,5 +1,6 @@
 // One wood in cross-section: its birds, its trees, and the broods among its roots.
 import ./broods { Brood }
+import ./game
 import ./playback
 import ./scenery { ground, height, width }
 import ./woods { Wood }
@@ -28,6 +29,7 @@ pub view Plot(wood: Wood) {
     for brood in @colony.buried key "{brood.laid} {brood.term} {brood.is_hybrid}" {
       <Nymphs brood={brood} year={@colony.year}/>
     }
+    if not playback.is_playing and not game.dynasty.is_over() { <PlannedBroods wood={wood}/> }
     if @colony.buried.min_by(it => it.due()) is some(next) {
       count = @colony.buried.filter(it => it.due() == next.due()).sum(it => it.size)
       <text x={width / 2.0} y="-11" style.translate="0px {scenery.depth(next, @colony.year)}px">
@@ -35,6 +37,15 @@ pub view Plot(wood: Wood) {
       </text>
     }
   </svg>
+}
+
+// Pale eggs show how deep the plan would bury each clutch.
+view PlannedBroods(wood: Wood) {
+  year = game.dynasty.year
+  for clutch in game.plan.to_bury().filter(it => it.wood == wood) key clutch.term {
+    brood = Brood { laid: year, term: clutch.term, size: clutch.eggs }
+    <path class="planned" d={scenery.nymphs(brood)} style.translate="0px {scenery.depth(brood, year)}px"/>
+  }
 }
 
 view Trees(wood: Wood) {

@@ -37,6 +37,8 @@ fn report(summer: Summer) -> Text? {
   if summer.year == first_year { return "A few eggs, and all the time in the world." }
   if summer.swarms.is_empty() { return none }
 
+  interbred = summer.interbred()
   "{summers.describe(summer.survivors())}: {summer.emerged().with_commas()} emerged, "
     + "{summer.eaten().with_commas()} eaten, {summer.survivors().with_commas()} survived."
+    + (if interbred > 0 { " {interbred.with_commas()} interbred." } else { "" })
 }

@@ -25,3 +25,17 @@ test "the sky has more birds at their peak, and more again in a boom" {
   expect text_of(tab, "#year") == "1822"
   expect tab.count(css("#plot-orchard .bird")) == 14 and tab.count(css(".bird.boom")) == 4
 }
+
+test "the soil shows how deep the plan would go" {
+  tab = open_game([])
+  tab.click("5 years in Orchard")
+  expect tab.count(css(".planned")) == 1
+  expect tab.attribute(css("#plot-orchard .planned"), "style") == "translate: 0px 210px;"
+}
+
+test "an overlap is reported, and its hybrids are drawn" {
+  tab = open_game(helpers.overlapping_generations())
+  expect text_of(tab, "#report")
+    == "A hum: 1,500 emerged, 150 eaten, 1,350 survived. 300 interbred."
+  expect tab.count(css(".hybrid")) == 3 and text_of(tab, "#plot-orchard text") == "75 due 1851"
+}
