@@ -58,7 +58,11 @@ fn burst(year: Int, count: Int) -> Text {
 }
 
 pub view SaveButton() {
-  <button disabled={save_chorus.running or game.dynasty.year == first_year} aria-busy={save_chorus.running} on.click={save_chorus()}>
+  <button
+    disabled={save_chorus.running or game.dynasty.year == first_year}
+    aria-busy={save_chorus.running}
+    on.click={save_chorus()}
+  >
     <Icon name={icons.download}/>"Save the chorus"
   </button>
 }

@@ -31,8 +31,11 @@ view Advice() {
   spare = game.plan.spare()
 
   payout = forecast.payout(game.dynasty, game.plan)
+
   <h2>"You have {game.dynasty.eggs.with_noun("egg", "eggs")} to invest"</h2>
-  <p id="payout" class.lost={payout < game.plan.placed()}>"This plan returns {payout.with_commas()}"</p>
+  <p id="payout" class.lost={payout < game.plan.placed()}>
+    "This plan returns {payout.with_commas()}"
+  </p>
   if spare > 0 and game.plan.fills_every_wood() {
     <p>"Every wood is full, so there's no room for the other {spare.with_commas()}."</p>
   } else if spare > 0 {

@@ -1,12 +1,13 @@
 // Plays years that the game has already decided. A burial is saved at once, so skipping, reloading
 // or listening again can't change what happened.
 import storage
+import worker
 import ./broods { first_year }
 import ./game
 import ./score
 import ./speaker { Speaker }
-import ./summers
-import ./synth
+import ./summers { Summer }
+import ./synth { Recording }
 
 // The year that's being played, or none while the game waits for the player.
 var playing_year: Int? = none
@@ -59,10 +60,20 @@ action play_after(start: Int) {
 }
 
 fn play_year(year: Int) {
+  coming = summers.summer_of(game.dynasty, year)
+  recording = await record(coming)
   @playing_year = year
-  if @has_sound and not @summer.swarms.is_empty() { Speaker.play(synth.record(@summer)) }
+
+  // While that was recorded, the sound may have been turned off, or another tab changed the game.
+  if recording is some(sound) and @has_sound and coming == @summer { Speaker.play(sound) }
   await sleep(Duration.from_ms((1000.0 * score.seconds(@summer)).round().to_int_clamped(0)))
   Speaker.stop()
+}
+
+// An enormous summer takes a third of a second to record, which would freeze the page.
+fn record(coming: Summer) -> Recording? {
+  if not @has_sound or coming.swarms.is_empty() { return none }
+  await worker.run(() => synth.record(coming)) else synth.record(coming)
 }
 
 pub fn skip() {

@@ -42,9 +42,14 @@ pub view Plot(wood: Wood) {
 // Pale eggs show how deep the plan would bury each clutch.
 view PlannedBroods(wood: Wood) {
   year = game.dynasty.year
+
   for clutch in game.plan.to_bury().filter(it => it.wood == wood) key clutch.term {
     brood = Brood { laid: year, term: clutch.term, size: clutch.eggs }
-    <path class="planned" d={scenery.nymphs(brood)} style.translate="0px {scenery.depth(brood, year)}px"/>
+    <path
+      class="planned"
+      d={scenery.nymphs(brood)}
+      style.translate="0px {scenery.depth(brood, year)}px"
+    />
   }
 }
 

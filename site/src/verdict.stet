@@ -12,7 +12,7 @@ pub view Milestone() {
 
   <p class="milestone" role="status">
     <b>"You did it: a million survived the summer of {year}."</b>
-    
+
     if not game.dynasty.is_over() { " Play on to {last_year} for a louder one." }
   </p>
 }

@@ -20,7 +20,9 @@ pub fn chorus(dynasty: Dynasty) -> List<u8> {
   header(u32(samples.size)) + samples
 }
 
-fn encode(sample: F32) -> u16 { u16.wrap((F64(sample) * 32_767.0).to_int_clamped(-32_767, 32_767)) }
+fn encode(sample: F32) -> u16 {
+  u16.wrap((F64(sample) * 32_767.0).to_int_clamped(-32_767, 32_767))
+}
 
 fn header(data_bytes: u32) -> List<u8> {
   var bytes = List<u8>()
@@ -28,7 +30,7 @@ fn header(data_bytes: u32) -> List<u8> {
   bytes.put_le32(36 + data_bytes)
   bytes.extend("WAVEfmt ")
   bytes.put_le32(16)  // This is the size of the six fields below.
-  bytes.put_le16(1)  // The samples aren't compressed.
+  bytes.put_le16(1)   // The samples aren't compressed.
   bytes.put_le16(channels)
   bytes.put_le32(sample_rate)
   bytes.put_le32(sample_rate * channels * sample_bytes)
