@@ -43,6 +43,7 @@ pub fn Colony.bury(edit self, eggs: Count, term: Term) {
 pub fn Colony.next_year(self) -> Colony {
   proved require @year < last_year
   spec emerged = result.history[@history.size..]
+  spec sleepers = @buried.filter(it => it.laid + it.term != @year + 1)
   claim result.year == @year + 1 and result.flock == @flock
 
   // The past stays as it was, and just the broods that are due come up, each of them once.
@@ -50,8 +51,8 @@ pub fn Colony.next_year(self) -> Colony {
   claim emerged.map(it => it.brood) == @buried.filter(it => it.laid + it.term == result.year)
 
   // The others sleep on, and only hybrids join them.
-  claim every brood in @buried { brood.due() == result.year or result.buried.has(brood) }
-  claim every brood in result.buried { @buried.has(brood) or brood.is_hybrid }
+  claim result.buried[..sleepers.size] == sleepers
+  claim every brood in result.buried[sleepers.size..] { brood.is_hybrid }
 
   claim is_fair_meal(emerged, @appetite(result.year).total())
 

@@ -46,6 +46,8 @@ pub fn Dynasty.bury(edit self, clutch: Clutch) -> Bool {
     @colonies[Int(clutch.wood)].buried == before.buried + [brood]
   }
 
+  claim every i in 0..@colonies.size { i == Int(clutch.wood) or @colonies[i] == (old @colonies)[i] }
+
   if clutch.eggs == 0 or clutch.eggs > @eggs { return false }
   if clutch.eggs > @colony(clutch.wood).free_room() { return false }
   if @year + clutch.term > last_year { return false }
@@ -58,6 +60,7 @@ pub fn Dynasty.bury(edit self, clutch: Clutch) -> Bool {
 pub fn Dynasty.pass_year(edit self) {
   proved require @year < last_year
   claim @year == old @year + 1
+  claim every i in 0..@colonies.size { @colonies[i] == (old @colonies)[i].next_year() }
 
   year = @year + 1
   colonies = @colonies.map(it => it.next_year())

@@ -13,7 +13,8 @@ pub data Swarm { wood: Wood, emergence: Emergence }
 pub data Summer { key year: Int, swarms: List<Swarm> }
 
 pub fn summer_of(dynasty: Dynasty, year: Int) -> Summer {
-  claim every swarm in result.swarms { swarm.emergence.brood.due() == year }
+  // A summer is all that the synthesizer is given, and it has only broods that emerged that year.
+  claim every swarm in result.swarms { swarm.emergence.year == year }
   claim every swarm in result.swarms { dynasty.colony(swarm.wood).history.has(swarm.emergence) }
 
   var swarms = List<Swarm>()

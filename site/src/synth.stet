@@ -16,6 +16,8 @@ const block_size = 32
 pub data Recording { left: List<F32>, right: List<F32> }
 
 pub fn record(summer: Summer) -> Recording {
+  claim if summer.swarms.is_empty() { is_silent(result.left) and is_silent(result.right) }
+
   blocks = (score.seconds(summer) * F64(sample_rate)).to_int_clamped(0) / block_size
   silence = List.filled(blocks * block_size, F32(0.0))
   var recording = Recording { left: silence, right: silence }
@@ -23,6 +25,10 @@ pub fn record(summer: Summer) -> Recording {
   for swarm in summer.swarms { recording.add_brood(swarm, edit rng) }
 
   Recording { left: recording.left.map(soften), right: recording.right.map(soften) }
+}
+
+spec fn is_silent(samples: [F32]) -> Bool {
+  every sample in samples { sample == 0.0 }
 }
 
 // Bends the loudest peaks, so that no sample reaches the limit of 1 and crackles.
