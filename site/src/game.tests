@@ -98,3 +98,19 @@ test "ten well-timed generations win the first game" {
   bury_and_skip(tab)
   expect tab.is_visible("A million voices, first heard in 1961")
 }
+
+test "skipping ends a ride" {
+  tab = open_game([])
+  tab.click("Let it ride")
+  tab.click("Skip")
+  tab.click("Bury 1,428 eggs")
+  wait(10s)
+  expect text_of(tab, "#year") == "1837" and tab.is_enabled("Let it ride")
+}
+
+test "a generation may bury nothing while older broods are underground" {
+  tab = open_game(overlapping_generations()[..2])
+  tab.type("Share of the eggs for Orchard", "0")
+  bury_and_skip(tab)
+  expect tab.is_visible("You have 3,570 eggs to invest")
+}

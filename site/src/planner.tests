@@ -98,3 +98,12 @@ test "the plan's return adds up its clutches" {
   // In 1836, 654 lay 2,616. They feed a boom that eats 82, so in 1837, 482 lay 2,024.
   expect tab.is_visible("This plan returns 4,640")
 }
+
+test "a wood's room and its tips count what's already buried there" {
+  tab = helpers.open_game(helpers.overlapping_generations()[..2])
+  expect tab.texts(css("#plan-orchard .room")) == ["Room for 1,500"]
+  expect tab.attribute(css("#plan-orchard .term:nth-child(3)"), "data-tip")
+    == "1827: Wrens eat up to 338. Each survivor lays 1.4 eggs."
+  expect tab.attribute(css("#plan-orchard .term:nth-child(13)"), "data-tip")
+    == "1837: Wrens eat up to 150. Another 1,000 emerge here. Each survivor lays 3.4 eggs."
+}

@@ -91,3 +91,12 @@ test "hearing it all plays each summer again, and keeps the plan that was being 
   expect heard() == ["2.01", "2.03", "2.40"]
   expect text_of(tab, "#year") == "1837" and tab.is_checked("5 years in Orchard")
 }
+
+test "turning the sound off stops a summer that's playing" {
+  tab = open_game([])
+  tab.click("Bury 400 eggs")
+  wait(3s)
+  stops = Speaker.stop.calls.size
+  tab.click("Sound")
+  expect Speaker.stop.calls.size == stops + 1
+}

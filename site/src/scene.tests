@@ -39,3 +39,20 @@ test "an overlap is reported, and its hybrids are drawn" {
     == "A hum: 1,500 emerged, 150 eaten, 1,350 survived. 300 interbred."
   expect tab.count(css(".hybrid")) == 3 and text_of(tab, "#plot-orchard text") == "75 due 1851"
 }
+
+// Whether any cicada is painted on a line across the middle of the orchard.
+fn is_swarm_painted(tab: test_tabs.BrowserTab) -> Bool {
+  for step in 0..100 {
+    if tab.color_at(css("canvas"), 50.0 + 2.0 * F64(step), 130.0).a > 0 { return true }
+  }
+
+  false
+}
+
+test "a swarm is painted only while it's above ground" {
+  tab = open_game(helpers.overlapping_generations())
+  wait(2s)
+  expect is_swarm_painted(tab)
+  tab.click(css("#bury"))
+  expect tab.count(css("canvas")) == 0
+}
