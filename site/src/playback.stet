@@ -49,6 +49,9 @@ action play_after(start: Int) {
 
   Speaker.wake()
   Speaker.stop()
+
+  // This locks the plan at once, even if the first year has a summer that takes a while to record.
+  @playing_year = start
   var year = start
   while year < game.dynasty.year {
     year += 1

@@ -100,3 +100,22 @@ test "turning the sound off stops a summer that's playing" {
   tab.click("Sound")
   expect Speaker.stop.calls.size == stops + 1
 }
+
+// A test's worker takes 10 ms to record a summer, and a real one up to a third of a second.
+test "the plan is locked, and the future hidden, while a one-year term's summer is recorded" {
+  tab = open_game([])
+  tab.click("1 year in Orchard")
+  tab.click("Bury 400 eggs")
+  expect text_of(tab, "#year") == "1803" and text_of(tab, "#record") == "0"
+  expect tab.is_disabled(css("#bury")) and tab.is_disabled("Take back")
+  wait(1m)
+  expect heard() == ["2.01"] and tab.is_enabled("Bury 340 eggs")
+}
+
+test "a double click buries one generation of a one-year term too" {
+  tab = open_game([])
+  tab.click("1 year in Orchard")
+  tab.double_click("Bury 400 eggs")
+  wait(1m)
+  expect text_of(tab, "#year") == "1804" and heard() == ["2.01"]
+}
