@@ -5,9 +5,11 @@ import ./journal { Journal }
 
 pub fn text_of(tab: BrowserTab, selector: Str) -> Text { tab.texts(css(selector)).join(" | ") }
 
+pub fn saved_text(generations: List<List<Clutch>>) -> Text { json.encode(Journal { generations }) }
+
 pub fn open_game(generations: List<List<Clutch>>) -> BrowserTab {
   tab = open_blank_tab()
-  tab.store(:local, "journal", json.encode(Journal { generations }))
+  tab.store(:local, "journal", saved_text(generations))
   tab.visit("/")
   tab.set_frame_rate(2)
   tab

@@ -12,6 +12,9 @@ import ./synth { Recording }
 // The year that's being played, or none while the game waits for the player.
 var playing_year: Int? = none
 
+// The summer whose recording the speaker is playing.
+var sounding: Summer? = none
+
 // While this is true, each new generation is buried by habit, without asking the player.
 pub var is_riding = false
 
@@ -48,7 +51,7 @@ action play_after(start: Int) {
   restart if running
 
   Speaker.wake()
-  Speaker.stop()
+  hush()
 
   // This locks the plan at once, even if the first year has a summer that takes a while to record.
   @playing_year = start
@@ -68,9 +71,27 @@ fn play_year(year: Int) {
   @playing_year = year
 
   // While that was recorded, the sound may have been turned off, or another tab changed the game.
-  if recording is some(sound) and @has_sound and coming == @summer { Speaker.play(sound) }
+  if recording is some(sound) and may_be_heard(coming) {
+    Speaker.play(sound)
+    @sounding = coming
+  }
+
   await sleep(Duration.from_ms((1000.0 * score.seconds(@summer)).round().to_int_clamped(0)))
+  hush()
+}
+
+fn may_be_heard(recorded: Summer) -> Bool { @has_sound and recorded == @summer }
+
+// In the middle of a summer, the sound may be turned off, or another tab may change the game.
+task cut_short {
+  run while @sounding is some(heard) and not may_be_heard(heard)
+
+  hush()
+}
+
+fn hush() {
   Speaker.stop()
+  @sounding = none
 }
 
 // An enormous summer takes a third of a second to record, which would freeze the page.
@@ -85,12 +106,9 @@ pub fn skip() {
 }
 
 fn finish() {
-  Speaker.stop()
+  hush()
   @playing_year = none
   @is_riding = false
 }
 
-pub fn toggle_sound() {
-  @sound_setting.set(not @has_sound)
-  Speaker.stop()
-}
+pub fn toggle_sound() { @sound_setting.set(not @has_sound) }

@@ -1,14 +1,15 @@
 import test_tabs { css, open_tab, wait }
 import ./helpers { open_game, text_of }
 
-data QuietSpeaker {}
+// `sounds` is how many recordings have been started since it was last stopped.
+type QuietSpeaker { sounds: Int = 0 }
 
 QuietSpeaker is Speaker {
   fn wake(self) {}
 
-  fn play(self, _recording: synth.Recording) {}
+  fn play(edit self, _recording: synth.Recording) { @sounds += 1 }
 
-  fn stop(self) {}
+  fn stop(edit self) { @sounds = 0 }
 }
 
 with test_tabs, Speaker = QuietSpeaker {}
@@ -118,4 +119,49 @@ test "a double click buries one generation of a one-year term too" {
   tab.double_click("Bury 400 eggs")
   wait(1m)
   expect text_of(tab, "#year") == "1804" and heard() == ["2.01"]
+}
+
+test "a summer falls silent when another tab takes it back, or turns the sound off" {
+  tab = open_game([])
+  other = open_tab("/")
+  tab.click("Bury 400 eggs")
+  wait(3s)
+  expect Speaker.sounds == 1
+  other.click(each("Take back", "Sound"))
+  wait(1ms)
+  expect Speaker.sounds == 0
+}
+
+test "a summer plays on when another tab only buries its eggs" {
+  tab = open_game([])
+  tab.click("Bury 400 eggs")
+  wait(3s)
+  tab.store(:local, "journal", helpers.saved_text(helpers.overlapping_generations()))
+  wait(1s)
+  expect Speaker.sounds == 1 and text_of(tab, "#year") == "1820"
+  wait(1m)
+  expect heard() == ["2.01", "2.03", "2.40"]
+}
+
+test "a summer isn't played if another tab takes it back or mutes it while it's recorded" {
+  tab = open_game([])
+  other = open_tab("/")
+  tab.click("Bury 400 eggs")
+
+  // Sixteen silent years take 2,560 ms, so this is halfway through recording the seventeenth.
+  wait(2565ms)
+  expect text_of(tab, "#year") == "1819"
+  other.click(each("Take back", "Sound"))
+  wait(1m)
+  expect heard().is_empty()
+}
+
+test "a new game cuts a summer short" {
+  tab = open_game([])
+  tab.click("Bury 400 eggs")
+  wait(3s)
+  tab.click("New game")
+  expect Speaker.sounds == 1
+  tab.click("Start again")
+  expect Speaker.sounds == 0
 }
