@@ -13,6 +13,9 @@ import ./verdict { Milestone, Verdict }
 
 with Speaker = WebAudio {}
 
+// No handler can start a sound but through the function that checks who's above ground.
+claim never uses Speaker.play except [playback.play_year]
+
 view Page() {
   <main class="dark">
     <Masthead/>

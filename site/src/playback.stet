@@ -66,6 +66,18 @@ action play_after(start: Int) {
 }
 
 fn play_year(year: Int) {
+  // A sound starts only if it's wanted, and was recorded from the summer that the page shows.
+  claim before Speaker.play(sound) {
+    last record(recorded) returned some(made)
+      and identical(sound, made)
+      and recorded == @summer
+      and @has_sound
+  }
+
+  // It's played once, and doesn't run on into the next year.
+  claim Speaker.play.calls.size <= 1
+  claim after Speaker.play(_) returned _ { Speaker.stop called }
+
   coming = summers.summer_of(game.dynasty, year)
   recording = await record(coming)
   @playing_year = year
@@ -101,6 +113,8 @@ fn record(coming: Summer) -> Recording? {
 }
 
 pub fn skip() {
+  claim Speaker.stop called
+
   play_after.stop()
   finish()
 }
