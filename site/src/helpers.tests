@@ -27,3 +27,7 @@ pub fn overlapping_generations() -> List<List<Clutch>> {
     [Clutch { wood: :orchard, term: 13, eggs: 500 }],
   ]
 }
+
+// The overlap of 1837 leaves 75, 150 and 75 hybrids, who emerge from 1851 to 1853. No more eggs are
+// buried, so the game ends there.
+pub fn generations_to_hybrids() -> List<List<Clutch>> { overlapping_generations() + [[], []] }

@@ -20,6 +20,16 @@ test "the ledger accounts for every brood, from the latest" {
   expect text_of(tab, "#record") == "1,350" and text_of(tab, "#nymphs") == "300"
 }
 
+test "hybrids are in the ledger too" {
+  tab = open_game(helpers.generations_to_hybrids())
+  expect tab.texts(css("tbody tr"))[..4] == [
+    "1853 Orchard 1837 16 years, hybrid 75 75 0 0",
+    "1852 Orchard 1837 15 years, hybrid 150 60 90 342",
+    "1851 Orchard 1837 14 years, hybrid 75 75 0 0",
+    "1837 Orchard 1820 17 years 1,000 100 900 3,150",
+  ]
+}
+
 test "the waveform has a burst for each summer, and a dot for each brood to come" {
   tab = open_game(overlapping_generations())
   expect tab.count(css(".survived")) == 3 and tab.count(css(".due")) == 3

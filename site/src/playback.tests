@@ -165,3 +165,12 @@ test "a new game cuts a summer short" {
   tab.click("Start again")
   expect Speaker.sounds == 0
 }
+
+test "hybrids are heard when they emerge" {
+  tab = open_game(helpers.generations_to_hybrids())
+  tab.click("Hear it all")
+  wait(1m)
+
+  // The last three are summers of 75, 150 and 75.
+  expect heard() == ["2.01", "2.03", "2.40", "1.62", "1.77", "1.62"]
+}
