@@ -26,6 +26,11 @@ pub fn Colony.appetite(self, year: Int) -> Appetite { @flock.appetite(year, @his
 
 pub fn Colony.summer(self, year: Int) -> List<Emergence> { @history.filter(it => it.year == year) }
 
+// Whether this brood was ever buried here.
+pub spec fn Colony.has_raised(self, brood: Brood) -> Bool {
+  @buried.has(brood) or @history.map(it => it.brood).has(brood)
+}
+
 // The eggs that a summer in this wood gave the player to invest.
 pub fn Colony.eggs_laid(self, year: Int) -> Count {
   summer = @summer(year)
@@ -35,7 +40,7 @@ pub fn Colony.eggs_laid(self, year: Int) -> Count {
 pub fn Colony.bury(edit self, eggs: Count, term: Term) {
   proved require eggs <= @free_room()
   claim @buried == old @buried + [Brood { laid: @year, term, size: eggs }]
-  claim @year == old @year and @history == old @history
+  claim @year == old @year and @history == old @history and @flock == old @flock
 
   @buried.push(Brood { laid: @year, term, size: eggs })
 }
@@ -53,6 +58,9 @@ pub fn Colony.next_year(self) -> Colony {
   // The others sleep on, and only hybrids join them.
   claim result.buried[..sleepers.size] == sleepers
   claim every brood in result.buried[sleepers.size..] { brood.is_hybrid }
+  claim every brood: Brood {
+    brood.is_hybrid or result.has_raised(brood) == @has_raised(brood)
+  }
 
   claim is_fair_meal(emerged, @appetite(result.year).total())
 

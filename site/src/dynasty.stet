@@ -16,6 +16,8 @@ pub type Dynasty {
   pub readonly eggs: Count = first_eggs,
 }
   claim @colonies.size == Wood.all.size
+  // Each colony has its own wood's room and birds.
+  claim every i in 0..@colonies.size { Int(@colonies[i].flock.wood) == i }
   // All the woods keep the same calendar.
   claim every colony in @colonies { colony.year == @year }
 
@@ -31,6 +33,11 @@ pub fn Dynasty.nymphs(self) -> Count { @colonies.sum(it => it.nymphs()) }
 pub fn Dynasty.is_extinct(self) -> Bool { @eggs == 0 and @nymphs() == 0 }
 
 pub fn Dynasty.is_over(self) -> Bool { @year == last_year or @is_extinct() }
+
+// Whether this clutch was buried in that year. Its brood may have emerged since.
+pub spec fn Dynasty.has_raised(self, clutch: Clutch, laid: Year) -> Bool {
+  @colonies[Int(clutch.wood)].has_raised(Brood { laid, term: clutch.term, size: clutch.eggs })
+}
 
 // Returns false for a clutch that's empty, too large, or due after the game's end.
 pub fn Dynasty.bury(edit self, clutch: Clutch) -> Bool {
@@ -48,6 +55,11 @@ pub fn Dynasty.bury(edit self, clutch: Clutch) -> Bool {
 
   claim every i in 0..@colonies.size { i == Int(clutch.wood) or @colonies[i] == (old @colonies)[i] }
 
+  claim every other: Clutch, laid: Year {
+    @has_raised(other, laid)
+      == (old @has_raised(other, laid) or (result and other == clutch and laid == @year))
+  }
+
   if clutch.eggs == 0 or clutch.eggs > @eggs { return false }
   if clutch.eggs > @colony(clutch.wood).free_room() { return false }
   if @year + clutch.term > last_year { return false }
@@ -61,6 +73,9 @@ pub fn Dynasty.pass_year(edit self) {
   proved require @year < last_year
   claim @year == old @year + 1
   claim every i in 0..@colonies.size { @colonies[i] == (old @colonies)[i].next_year() }
+  claim every clutch: Clutch, laid: Year {
+    @has_raised(clutch, laid) == old @has_raised(clutch, laid)
+  }
 
   year = @year + 1
   colonies = @colonies.map(it => it.next_year())

@@ -1,8 +1,9 @@
 // The player's choices, which are all that's saved. A dynasty is worked out by replaying them under
 // the rules, so no saved text can bring in a state that the rules wouldn't reach.
 import json { Json }
-import ./broods { last_year }
+import ./broods { Year, first_year, last_year }
 import ./dynasty { Clutch, Dynasty }
+import ./woods { Wood }
 
 // The birds' four rhythms line up once in this many years, so there are as many different games.
 pub const alignments = 252
@@ -15,20 +16,109 @@ pub Journal is Json
 
 // Returns the dynasty at its next choice or its end, or in the summer of `until` if that's sooner.
 pub fn Journal.replay(self, until: Int = last_year) -> Dynasty {
+  claim result.year <= max(until, first_year)
+  claim result.eggs > 0 or result.is_over() or result.year >= until
+  claim every colony in result.colonies { colony.flock.peak_year == @peak_year }
+
+  // The generations are played in order, and none is left unless time has run out.
+  claim before play_generation(_, clutches, _) {
+    clutches == @generations[play_generation.calls.size]
+  }
+
+  claim play_generation.calls.size == @generations.size or result.is_over() or result.year >= until
+
+  // A generation that fits is buried in full.
+  claim every play_generation(earlier, clutches, _) returned _ {
+    if can_bury_all(earlier, clutches) { has_buried_all(result, clutches, earlier.year) }
+  }
+
+  // Apart from hybrids, there's no brood that the player didn't choose.
+  claim every clutch: Clutch, laid: Year {
+    if result.has_raised(clutch, laid) {
+      any clutches in @generations { clutches.has(clutch) }
+    }
+  }
+
   var dynasty = Dynasty(@peak_year)
   for clutches in @generations {
-    if dynasty.year >= until or dynasty.is_over() { break }
+    invariant every play_generation(earlier, played, _) returned _ {
+      if can_bury_all(earlier, played) { has_buried_all(dynasty, played, earlier.year) }
+    }
 
-    // Only a journal that was edited by hand has a clutch that's refused.
-    for clutch in clutches { _ = dynasty.bury(clutch) }
-    wait_for_eggs(edit dynasty, until)
+    if dynasty.year >= until or dynasty.is_over() { break }
+    dynasty = play_generation(dynasty, clutches, until)
   }
 
   dynasty
 }
 
+fn play_generation(take dynasty: Dynasty, clutches: [Clutch], until: Int) -> Dynasty {
+  spec earlier = old dynasty
+  claim result.year > earlier.year or result.is_over() or result.year >= until
+  claim adds_only(earlier, clutches, result)
+  claim if can_bury_all(earlier, clutches) { has_buried_all(result, clutches, earlier.year) }
+
+  for at, clutch in clutches {
+    invariant dynasty.year == earlier.year and adds_only(earlier, clutches, dynasty)
+    invariant if can_bury_all(earlier, clutches) {
+      has_buried_all(dynasty, clutches[..at], earlier.year)
+        and can_bury_all(dynasty, clutches[at..])
+    }
+
+    // Only a journal that was edited by hand has a clutch that's refused.
+    _ = dynasty.bury(clutch)
+  }
+
+  wait_for_eggs(edit dynasty, until)
+  dynasty
+}
+
+// The older broods are all kept, and any new one is one of these clutches, laid in that year.
+spec fn adds_only(earlier: Dynasty, clutches: [Clutch], later: Dynasty) -> Bool {
+  every clutch: Clutch, laid: Year {
+    if earlier.has_raised(clutch, laid) {
+      later.has_raised(clutch, laid)
+    } else {
+      not later.has_raised(clutch, laid) or (clutches.has(clutch) and laid == earlier.year)
+    }
+  }
+}
+
+spec fn has_buried_all(dynasty: Dynasty, clutches: [Clutch], laid: Year) -> Bool {
+  every clutch in clutches { dynasty.has_raised(clutch, laid) }
+}
+
+// There are eggs, room and years enough for all of these.
+spec fn can_bury_all(dynasty: Dynasty, clutches: [Clutch]) -> Bool {
+  opaque
+  clutches.sum(it => it.eggs) <= dynasty.eggs
+    and every clutch in clutches { clutch.eggs > 0 and dynasty.year + clutch.term <= last_year }
+    and every wood: Wood { eggs_for(wood, clutches) <= room_in(dynasty, wood) }
+}
+
+spec fn eggs_for(wood: Wood, clutches: [Clutch]) -> Int {
+  clutches.sum(it => if it.wood == wood { it.eggs } else { 0 })
+}
+
+spec fn room_in(dynasty: Dynasty, wood: Wood) -> Int {
+  wood.room - dynasty.colonies[Int(wood)].buried.sum(it => it.size)
+}
+
 fn wait_for_eggs(edit dynasty: Dynasty, until: Int) {
+  claim old dynasty.year <= dynasty.year <= max(until, old dynasty.year)
+  claim dynasty.is_over()
+    or dynasty.year >= until
+    or (dynasty.eggs > 0 and dynasty.year > old dynasty.year)
+  claim every clutch: Clutch, laid: Year {
+    dynasty.has_raised(clutch, laid) == (old dynasty).has_raised(clutch, laid)
+  }
+
+  // It never passes over a summer whose eggs the player could have invested.
+  claim before Dynasty.pass_year(passing) { passing.year == old dynasty.year or passing.eggs == 0 }
+
   while dynasty.year < until and not dynasty.is_over() {
+    invariant dynasty.year == old dynasty.year or dynasty.eggs == 0
+
     dynasty.pass_year()
     if dynasty.eggs > 0 { return }
   }
