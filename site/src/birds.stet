@@ -18,10 +18,24 @@ pub data Appetite { resident: Count, boom: Count }
 pub fn Appetite.total(self) -> Count { @resident + @boom }
 
 pub fn Flock.appetite(self, year: Int, history: [Emergence]) -> Appetite {
+  // The resident birds eat from 40% to 160% of what's usual, and the most at each peak.
+  spec usual = @wood.usual_appetite
+  claim usual * 40 / 100 <= result.resident <= usual * 160 / 100
+  claim if (year - @peak_year).floor_mod(@wood.period) == 0 { result.resident == usual * 160 / 100 }
+
+  // There's no boom without a huge summer in the twelve years before.
+  claim if has_no_huge_summer(history, year - 12, year, usual) { result.boom == 0 }
+
   percent = @rhythm_percent(year)
   Appetite {
     resident: @wood.usual_appetite * percent / 100,
     boom: @boom(year, history) * percent / 100,
+  }
+}
+
+spec fn has_no_huge_summer(history: [Emergence], from: Int, until: Int, usual: Int) -> Bool {
+  every year in from..until {
+    history.sum(it => if it.year == year { it.brood.size } else { 0 }) <= 2 * usual
   }
 }
 
@@ -34,8 +48,15 @@ fn Flock.rhythm_percent(self, year: Int) -> Count {
 }
 
 fn Flock.boom(self, year: Int, history: [Emergence]) -> Count {
+  spec is_calm = has_no_huge_summer(history, year - 12, year, @wood.usual_appetite)
+  claim if is_calm { result == 0 }
+
   var boom: Count = 0
-  for index, percent in boom_percents { boom += @glut(year - 1 - index, history) * percent / 100 }
+  for index, percent in boom_percents {
+    invariant if is_calm { boom == 0 }
+
+    boom += @glut(year - 1 - index, history) * percent / 100
+  }
 
   boom
 }

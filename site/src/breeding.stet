@@ -17,7 +17,14 @@ fn strays(own: Count, others: Count) -> Count {
 
 // How many survivors of one of `summer`'s emergences mate with another brood.
 pub fn interbred(emergence: Emergence, summer: [Emergence]) -> Count {
+  spec own = emergence.survivors
+  spec strangers =
+    summer.sum(it => if it.brood.term == emergence.brood.term { 0 } else { it.survivors })
   claim result <= emergence.survivors
+
+  // Only the survivors of other terms are strangers, and at least half of a brood breeds true.
+  claim result == if strangers == 0 { 0 } else { own * strangers / (2 * (own + strangers)) }
+  claim 2 * result <= own
 
   others = summer.filter(it => it.brood.term != emergence.brood.term)
   strays(emergence.survivors, others.sum(it => it.survivors))
@@ -25,6 +32,9 @@ pub fn interbred(emergence: Emergence, summer: [Emergence]) -> Count {
 
 // The eggs that one of `summer`'s emergences gives the player to invest.
 pub fn true_eggs(emergence: Emergence, summer: [Emergence]) -> Count {
+  // A brood leaves the player some eggs exactly when some of it survives.
+  claim (result > 0) == (emergence.survivors > 0)
+
   eggs_from(emergence.survivors - interbred(emergence, summer), emergence.brood.term)
 }
 
@@ -33,6 +43,9 @@ pub fn true_eggs(emergence: Emergence, summer: [Emergence]) -> Count {
 pub fn hybrids(summer: [Emergence], year: Year) -> List<Brood> {
   claim every brood in result { brood.laid == year and brood.is_hybrid and brood.size > 0 }
   claim result.sum(it => it.size) == summer.sum(it => interbred(it, summer))
+
+  // They take up to three neighboring terms.
+  claim result.size <= 3 and every i in 1..result.size { result[i].term == result[i - 1].term + 1 }
 
   eggs = summer.sum(it => interbred(it, summer))
   if eggs == 0 { return [] }

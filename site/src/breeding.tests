@@ -28,3 +28,13 @@ test "hybrids of the shortest and the longest terms stay within 1 to 17 years" {
   expect hybrid_terms_and_sizes([survivors(8, 1), survivors(8, 2)]) == [(1, 1), (2, 2), (3, 1)]
   expect hybrid_terms_and_sizes([survivors(8, 16), survivors(8, 17)]) == [(15, 1), (16, 2), (17, 1)]
 }
+
+test "a brood and hybrids of its own term aren't strangers" {
+  hybrid = Brood { laid: 1835, term: 15, size: 100, is_hybrid: true }.emerge(1850, 0)
+  kin = [hybrid, survivors(300, 15)]
+  expect kin.map(it => true_eggs(it, kin)) == [380, 1140]
+  expect hybrids(kin, 1850).is_empty()
+
+  mixed = [hybrid, survivors(300, 15), survivors(100, 17)]
+  expect mixed.map(it => interbred(it, mixed)) == [25, 37, 40]
+}
