@@ -18,6 +18,19 @@ pub type Plan {
 
 // Left to itself, a generation repeats its parents' term and fills the woods from the smallest.
 pub fn Plan.by_habit(dynasty: Dynasty) -> Plan {
+  spec swarms = summers.summer_of(dynasty, dynasty.year).swarms
+  claim result.clutches.map(it => it.wood) == Wood.all
+
+  // The term is that of the brood with the most survivors, cut to the years that are left.
+  claim if dynasty.year < last_year and not swarms.is_empty() {
+    any largest in swarms {
+      (every other in swarms { other.emergence.survivors <= largest.emergence.survivors })
+        and every clutch in result.clutches {
+          clutch.term == min(largest.emergence.brood.term, last_year - dynasty.year)
+        }
+    }
+  }
+
   longest: Term = (last_year - dynasty.year).clamp(1, longest_term)
   parents = summers.summer_of(dynasty, dynasty.year).swarms.max_by(it => it.emergence.survivors)
   term = min(parents?.emergence.brood.term else longest, longest)

@@ -16,6 +16,27 @@ test "by habit, eggs take their parents' term and overflow into the next wood" {
   expect plan.clutches.all(it => it.term == 13)
 }
 
+// In 1837, a 17-year brood in the orchard emerges with a 13-year one in `wood`.
+fn habit_after_overlap(seventeens: Count, thirteens: Count, wood: Wood) -> Term {
+  generations: List<List<Clutch>> = [
+    [Clutch { wood: :orchard, term: 17, eggs: 400 }],
+    [
+      Clutch { wood: :orchard, term: 17, eggs: seventeens },
+      Clutch { wood: :orchard, term: 4, eggs: 428 },
+    ],
+    [Clutch { wood, term: 13, eggs: thirteens }],
+  ]
+  Plan.by_habit(Journal { generations }.replay()).clutches[0].term
+}
+
+test "by habit, eggs take the term of the brood with the most survivors" {
+  expect habit_after_overlap(1000, 500, :orchard) == 17
+  expect habit_after_overlap(300, 500, :orchard) == 13
+
+  // The jays eat all of the larger brood, so it isn't a parent.
+  expect habit_after_overlap(300, 500, :creek) == 17
+}
+
 test "a clutch takes spare eggs before it takes another's" {
   var plan = Plan.by_habit(third_generation())
   plan.set_eggs(0, 2000)
@@ -49,7 +70,7 @@ fn apply(edit plan: Plan, step: Step) {
 }
 
 fn expect_forecasts_come_true(before: Dynasty, plan: Plan, buried: Dynasty) {
-  var later = buried
+  var later = buried, payout = 0
   while later.year < min(before.year + longest_term, last_year) { later.pass_year() }
   for index, clutch in plan.clutches {
     if clutch.eggs == 0 { continue }
@@ -57,6 +78,22 @@ fn expect_forecasts_come_true(before: Dynasty, plan: Plan, buried: Dynasty) {
     brood = broods.Brood { laid: before.year, term: clutch.term, size: clutch.eggs }
     real = later.colony(clutch.wood).history.filter(it => it.brood == brood)
     expect real.size == 1 and foretold?.survivors == real[0].survivors
+
+    summer = summers.summer_of(later, real[0].year)
+    eggs = summer.eggs_of(summers.Swarm { wood: clutch.wood, emergence: real[0] })
+    expect foretold?.eaten == real[0].eaten and foretold?.eggs == eggs
+    payout += eggs
+  }
+
+  expect forecast.payout(before, plan) == payout
+}
+
+fn in_order(plan: Plan) -> List<Clutch> { plan.to_bury().sorted_by(it => (Int(it.wood), it.term)) }
+
+fn expect_few_distinct_cycles(plan: Plan) {
+  for wood in Wood.all {
+    terms = plan.clutches.filter(it => it.wood == wood).map(it => it.term)
+    expect 1 <= terms.size <= 3 and Set.of(terms).size == terms.size
   }
 }
 
@@ -65,8 +102,12 @@ test "however a plan is edited, it can be buried and its forecasts come true" (s
   var plan = Plan.by_habit(dynasty)
   for step in steps + [Step.bury] {
     apply(edit plan, step)
+    expect_few_distinct_cycles(plan)
     if step is not :bury or dynasty.is_over() { continue }
     before = copy dynasty
+
+    // Taking this burial back would restore its plan.
+    expect in_order(Plan.for_clutches(before, plan.to_bury())) == in_order(plan)
     for clutch in plan.to_bury() { expect dynasty.bury(clutch) }
     expect dynasty.eggs == plan.spare()
     expect_forecasts_come_true(before, plan, dynasty)
