@@ -18,6 +18,13 @@ pub data Recording { left: List<F32>, right: List<F32> }
 pub fn record(summer: Summer) -> Recording {
   claim if summer.swarms.is_empty() { is_silent(result.left) and is_silent(result.right) }
 
+  // Each of the summer's broods is mixed in once, and no other is.
+  claim before Recording.add_brood(_, swarm, _) {
+    swarm == summer.swarms[Recording.add_brood.calls.size]
+  }
+
+  claim Recording.add_brood.calls.size == summer.swarms.size
+
   blocks = (score.seconds(summer) * F64(sample_rate)).to_int_clamped(0) / block_size
   silence = List.filled(blocks * block_size, F32(0.0))
   var recording = Recording { left: silence, right: silence }

@@ -31,6 +31,43 @@ test "a brood that's all eaten is heard, and then falls silent" {
   expect volume(samples[samples.size * 71 / 100..]) == 0.0
 }
 
+test "whichever of a summer's broods is the one to survive sings on after the meal" {
+  spared = each(0..=5)
+  woods: List<Wood> = [:orchard, :orchard, :creek, :ridge, :forest]
+  swarms = List.filled_by(woods.size, at => {
+    brood = Brood { laid: 1883 + at, term: 17 - at, size: 100, is_hybrid: at == 1 }
+    Swarm { wood: woods[at], emergence: brood.emerge(1900, if at == spared { 0 } else { 100 }) }
+  })
+
+  samples = sound_of(swarms).left
+  after_meal = volume(samples[samples.size * 71 / 100..])
+  expect if spared < woods.size { after_meal > 0.001 } else { after_meal == 0.0 }
+}
+
+// How much of this pitch there is in the samples.
+fn strength_at(hertz: F64, samples: [F32]) -> F64 {
+  var along = 0.0, across = 0.0
+  for at, sample in samples {
+    angle = tau * hertz * F64(at) / 44_100.0
+    along += F64(sample) * angle.cos()
+    across += F64(sample) * angle.sin()
+  }
+
+  (along * along + across * across).sqrt() / F64(samples.size)
+}
+
+// A singer drifts in pitch, so this listens to a fifth of a second at a time.
+fn has_note(recording: Recording, hertz: F64) -> Bool {
+  recording.left.chunks(8820).any(part => strength_at(hertz, part) > 0.001)
+}
+
+test "broods that emerge together make a chord of their own notes" {
+  (deep, high) = (swarm(:forest, 17, 0, 100), swarm(:forest, 7, 0, 100))
+  (has_deep, has_high) = (each(false, true), each(false, true))
+  recording = sound_of([deep, high].filter(it => if it == deep { has_deep } else { has_high }))
+  expect has_note(recording, 110.0) == has_deep and has_note(recording, 220.0) == has_high
+}
+
 test "the largest summer doesn't clip, and has no click at either end" {
   recording = sound_of(Wood.all.map(wood => swarm(wood, 17, 0, u32(wood.room))))
   for samples in [recording.left, recording.right] {

@@ -8,6 +8,13 @@ const channels = 2
 const sample_bytes = 2
 
 pub fn chorus(dynasty: Dynasty) -> List<u8> {
+  // Each year so far is recorded once, in order, from its own summer.
+  claim before synth.record(summer) {
+    summer == summers.summer_of(dynasty, first_year + 1 + synth.record.calls.size)
+  }
+
+  claim synth.record.calls.size == dynasty.year - first_year
+
   var samples = List<u8>()
   for year in first_year + 1..=dynasty.year {
     recording = synth.record(summers.summer_of(dynasty, year))

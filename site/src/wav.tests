@@ -1,0 +1,43 @@
+import ./broods { Brood, Term, Year }
+import ./helpers
+import ./journal { Journal }
+import ./summers { Summer, Swarm }
+
+fn orchard_swarm(laid: Year, term: Term, size: u16, eaten: u16) -> Swarm {
+  Swarm { wood: :orchard, emergence: Brood { laid, term, size }.emerge(laid + term, eaten) }
+}
+
+// Whether the two bytes here are this sample, to within one step.
+fn has_sample(file: [u8], at: Int, sample: F32) -> Bool {
+  written = file.le16(at) else return false
+  (F64(i16.wrap(written)) - F64(sample) * 32_767.0).abs() < 1.0
+}
+
+test "the chorus has each year's own sound, sample for sample, and nothing more" {
+  file = chorus(Journal { generations: helpers.overlapping_generations() }.replay())
+  swarms = [
+    orchard_swarm(1803, 17, 400, 60),
+    orchard_swarm(1820, 4, 428, 96),
+    orchard_swarm(1820, 17, 1000, 100),
+    orchard_swarm(1824, 13, 500, 50),
+  ]
+
+  var at = 44
+  for year in 1804..=1837 {
+    sound = synth.record(Summer { year, swarms: swarms.filter(it => it.emergence.year == year) })
+    for index, left in sound.left {
+      expect has_sample(file, at, left) and has_sample(file, at + 2, sound.right[index])
+      at += 4
+    }
+  }
+
+  expect file.size == at and file.le32(4) == u32(at - 8) and file.le32(40) == u32(at - 44)
+}
+
+test "the header says that it's plain 16-bit stereo at 44,100 samples a second" {
+  bytes = header(1000)
+  expect bytes.size == 44 and bytes.starts_with("RIFF")
+  expect bytes[8..].starts_with("WAVEfmt ") and bytes[36..].starts_with("data")
+  expect [4, 16, 24, 28, 40].filter_map(at => bytes.le32(at)) == [1036, 16, 44_100, 176_400, 1000]
+  expect [20, 22, 32, 34].filter_map(at => bytes.le16(at)) == [1, 2, 4, 16]
+}
