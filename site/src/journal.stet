@@ -65,6 +65,8 @@ fn play_generation(take dynasty: Dynasty, clutches: [Clutch], until: Int) -> Dyn
         and can_bury_all(dynasty, clutches[at..])
     }
 
+    proof first_fits(dynasty, clutches[at..])
+
     // Only a journal that was edited by hand has a clutch that's refused.
     _ = dynasty.bury(clutch)
   }
@@ -94,6 +96,18 @@ spec fn can_bury_all(dynasty: Dynasty, clutches: [Clutch]) -> Bool {
   clutches.sum(it => it.eggs) <= dynasty.eggs
     and every clutch in clutches { clutch.eggs > 0 and dynasty.year + clutch.term <= last_year }
     and every wood: Wood { eggs_for(wood, clutches) <= room_in(dynasty, wood) }
+}
+
+// The first clutch fits, and leaves enough for the others.
+proof fn first_fits(dynasty: Dynasty, clutches: [Clutch]) {
+  require not clutches.is_empty()
+
+  spec first = clutches[0]
+  claim if can_bury_all(dynasty, clutches) {
+    first.eggs + clutches[1..].sum(it => it.eggs) <= dynasty.eggs
+      and first.eggs + eggs_for(first.wood, clutches[1..]) <= room_in(dynasty, first.wood)
+      and every wood: Wood { 0 <= eggs_for(wood, clutches[1..]) <= room_in(dynasty, wood) }
+  }
 }
 
 spec fn eggs_for(wood: Wood, clutches: [Clutch]) -> Int {

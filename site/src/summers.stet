@@ -61,12 +61,7 @@ pub fn all_summers(dynasty: Dynasty) -> List<Summer> {
     every emergence in colony.history { years.has(emergence.year) }
   }
 
-  distinct = Set.of(years.sorted())
-  for year in distinct {
-    invariant every other in distinct { _rest.has(other) or summers.map(it => it.year).has(other) }
-
-    summers.push(summer_of(dynasty, year))
-  }
+  for year in Set.of(years.sorted()) { summers.push(summer_of(dynasty, year)) }
 
   summers
 }
