@@ -2,6 +2,7 @@ import json
 import test_tabs { BrowserTab, css, open_blank_tab }
 import ./dynasty { Clutch }
 import ./journal { Journal }
+import ./woods { Wood }
 
 pub fn text_of(tab: BrowserTab, selector: Str) -> Text { tab.texts(css(selector)).join(" | ") }
 
@@ -31,3 +32,8 @@ pub fn overlapping_generations() -> List<List<Clutch>> {
 // The overlap of 1837 leaves 75, 150 and 75 hybrids, who emerge from 1851 to 1853. No more eggs are
 // buried, so the game ends there.
 pub fn generations_to_hybrids() -> List<List<Clutch>> { overlapping_generations() + [[], []] }
+
+// Broods of 130, 110, 90 and 70 emerge in 1820. The wrens eat 60, and the other birds eat all.
+pub fn clutch_in_each_wood() -> List<Clutch> {
+  Wood.all.map(wood => Clutch { wood, term: 17, eggs: 130 - 20 * Int(wood) })
+}

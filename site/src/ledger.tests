@@ -20,6 +20,17 @@ test "the ledger accounts for every brood, from the latest" {
   expect text_of(tab, "#record") == "1,350" and text_of(tab, "#nymphs") == "300"
 }
 
+test "the ledger and the report count all four woods" {
+  tab = open_game([helpers.clutch_in_each_wood()])
+  expect tab.texts(css("tbody tr")) == [
+    "1820 Orchard 1803 17 years 130 60 70 294",
+    "1820 Willow Creek 1803 17 years 110 110 0 0",
+    "1820 Hickory Ridge 1803 17 years 90 90 0 0",
+    "1820 Old Forest 1803 17 years 70 70 0 0",
+  ]
+  expect text_of(tab, "#report") == "A whisper: 400 emerged, 330 eaten, 70 survived."
+}
+
 test "hybrids are in the ledger too" {
   tab = open_game(helpers.generations_to_hybrids())
   expect tab.texts(css("tbody tr"))[..4] == [

@@ -1,5 +1,7 @@
 import test_tabs { css, open_tab, wait }
+import ./dynasty { Clutch }
 import ./helpers { open_game, text_of }
+import ./journal { Journal }
 
 // `sounds` is how many recordings have been started since it was last stopped.
 type QuietSpeaker { sounds: Int = 0 }
@@ -173,4 +175,45 @@ test "hybrids are heard when they emerge" {
 
   // The last three are summers of 75, 150 and 75.
   expect heard() == ["2.01", "2.03", "2.40", "1.62", "1.77", "1.62"]
+}
+
+// The page's JavaScript may round a sine differently from this test's native code.
+fn sounds_the_same(one: [F32], other: [F32]) -> Bool {
+  if one.size != other.size { return false }
+  for at, sample in one {
+    if (sample - other[at]).abs() > 0.000_001 { return false }
+  }
+
+  true
+}
+
+test "the speaker gets the whole summer, from all four woods" {
+  generations: List<List<Clutch>> = [helpers.clutch_in_each_wood()]
+  tab = open_game(generations)
+  tab.click("Hear it all")
+  wait(1m)
+  expect Speaker.play.calls.size == 1
+
+  played = Speaker.play.calls[0].args.recording
+  whole = synth.record(summers.summer_of(Journal { generations }.replay(), 1820))
+  expect sounds_the_same(played.left, whole.left) and sounds_the_same(played.right, whole.right)
+}
+
+test "there's a sound in just the years when a brood is above ground" {
+  tab = open_game(helpers.overlapping_generations())
+  tab.click("Hear it all")
+  while tab.is_visible("Skip") {
+    expect Speaker.sounds == if text_of(tab, "#year") is "1820" | "1824" | "1837" { 1 } else { 0 }
+    wait(100ms)
+  }
+
+  expect Speaker.sounds == 0 and heard().size == 3
+}
+
+test "a chorus that's saved while the years play has all of them" {
+  tab = open_game(helpers.overlapping_generations()[..1])
+  tab.click("Hear it all")
+  tab.click("Save the chorus")
+  wait(1s)
+  expect tab.downloads().map(it => it.name) == ["cicadas-1803-1820.wav"]
 }
