@@ -16,30 +16,54 @@ lays more eggs. Then press **Bury**, and listen.
 
 - **Add a cycle** splits a wood's eggs among up to three terms.
 - **Let it ride** plays on by habit: each generation repeats the term of its largest parent brood,
-  and fills the woods from the smallest.
+  which is the one with the most survivors, and fills the woods from the smallest.
 - **Take back** undoes a burial.
 - **Hear it all** plays your centuries again, and **Save the chorus** downloads them as a WAV file.
-- **New game** shifts the birds' rhythms. The game in progress is saved in your browser.
+- **New game** shifts the birds' rhythms. The game in progress is saved in your browser, and all
+  its tabs share it. A summer falls silent if another tab takes it back or turns the sound off.
 
 ## The rules that it keeps
 
-These are proved, for every call that returns.
+These are proved, for every call that returns. Each says where its proof stops.
 
 - **A brood emerges exactly its chosen number of years after laying.** Buried eggs become a brood in
   the chosen wood, on the chosen term. Each year, just the broods that are due come up, once each,
   and the others sleep on unchanged.
 - **Birds eat no more than their appetite, shared among broods by size.** In each wood they eat their
-  fill or else everything, and each brood's loss is less than one cicada from its exact share.
-  Working out the appetite, from the birds' rhythm and booms, is only tested.
-- **Survivors plus losses equal the number that emerged,** and neither is negative.
-- **Only broods above ground are heard,** in two parts: a summer holds only broods that emerged in
-  its year, and the recording of a summer with none is pure silence. That the page plays the right
-  recording at the right time, and that a brood makes any sound at all, are only tested.
+  fill or else everything, and each brood's loss is less than one cicada from its exact share. The
+  resident birds want 40% to 160% of what's usual, and there's no boom without a huge summer in the
+  twelve years before. The appetite's exact size is only tested.
+- **Survivors plus losses equal the number that emerged,** for each brood and in a summer's totals,
+  and neither is negative. A summer has each brood that emerged in its year, hybrids too, just once,
+  and the list of summers misses none. Showing them in the report and the ledger is only tested.
+- **Only broods above ground are heard,** in three parts.
+  - A recording mixes in each of its summer's broods once, and with none it's pure silence. That a
+    brood makes a sound, and which, is only tested.
+  - The page starts a sound only while sound is on, and only the one that it got back when it asked
+    to record the summer on show. It tells the speaker to stop at the year's end and on Skip. No
+    other code can start one. The worker that records, cutting a summer short in any other way, and
+    that the speaker really starts and stops, are only tested. These proofs rely on Stet's
+    experimental model of a page.
+  - The saved chorus records each year once, in order, from that year's summer. Writing those
+    recordings as bytes is only tested.
+- **A game is what you chose.** Replaying the saved choices takes the generations in order, and
+  buries all of each one that has the eggs, room and years for it. There's no other brood but
+  hybrids, and no summer's eggs are passed over. That the planner's plans always fit, and saving
+  them, are only tested.
+- **Only broods of different terms interbreed,** and at least half of a brood's survivors breed true.
+  Each of the others leaves one egg, on up to three neighboring terms. Which terms is only tested.
 - A burial can't spend eggs that you don't have, and a wood never holds more than it has room for.
+- Habit takes the term of the brood with the most survivors, cut to the years that are left. How it
+  fills the woods is only tested.
 
-The rest is only tested: how many interbreed and on what terms, how many eggs a summer gives, that
-forecasts come true, that each of the 252 different games can be won, saving, and all that the page
-shows. The sound's levels were measured, but nobody has yet judged it by ear.
+The rest is only tested too: how many eggs a summer gives, that forecasts come true, that Take back
+restores a plan, that each of the 252 different games can be won, and all that the page shows.
+site/src/model.tests compares generated games with a plain model of the rules, year by year.
+test/listen.mjs listens to the built page in Chromium. The sound's levels were measured, but nobody
+has yet judged it by ear.
+
+Two things are checked at run time. A save that can't be read gives a new game, and a clutch that
+doesn't fit, in a save that was edited by hand, isn't buried.
 
     stet prove --thorough
     stet test --thorough --scripts
