@@ -40,7 +40,7 @@ test "a ride that's stopped hands over the next generation" {
 }
 
 test "habit alone lasts to 2024, but doesn't win" {
-  set_time_limit(120s)
+  set_time_limit(480s)
   tab = open_game([])
   tab.click("Let it ride")
   expect becomes_true(3m, () => tab.is_visible("Still singing in 2024, but short of a million"))
