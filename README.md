@@ -32,7 +32,7 @@ These are proved, for every call that returns. Each says where its proof stops.
 - **Birds eat no more than their appetite, shared among broods by size.** In each wood they eat their
   fill or else everything, and each brood's loss is less than one cicada from its exact share. The
   resident birds want 40% to 160% of what's usual, and there's no boom without a huge summer in the
-  twelve years before. The appetite's exact size is only tested.
+  twelve years before. The rest of working out the appetite is only tested.
 - **Survivors plus losses equal the number that emerged,** for each brood and in a summer's totals,
   and neither is negative. A summer has each brood that emerged in its year, hybrids too, just once,
   and the list of summers misses none. Showing them in the report and the ledger is only tested.
@@ -41,8 +41,8 @@ These are proved, for every call that returns. Each says where its proof stops.
     brood makes a sound, and which, is only tested.
   - The page starts a sound only while sound is on, and only the one that it got back when it asked
     to record the summer on show. It tells the speaker to stop at the year's end and on Skip. No
-    other code can start one. The worker that records, cutting a summer short in any other way, and
-    that the speaker really starts and stops, are only tested. These proofs rely on Stet's
+    other code can tell it to play. The worker that records, cutting a summer short in any other
+    way, and that the speaker really starts and stops, are only tested. These proofs rely on Stet's
     experimental model of a page.
   - The saved chorus records each year once, in order, from that year's summer. Writing those
     recordings as bytes is only tested.
