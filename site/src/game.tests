@@ -114,3 +114,13 @@ test "a generation may bury nothing while older broods are underground" {
   bury_and_skip(tab)
   expect tab.is_visible("You have 3,570 eggs to invest")
 }
+
+// A tab that's frozen in the background isn't told of other tabs' saves.
+test "a tab that has missed three burials doesn't erase them" {
+  tab = open_game([])
+  newer = helpers.saved_text(overlapping_generations())
+  tab.store(:local, "journal", newer, is_heard: false)
+  tab.click("Bury 400 eggs")
+  expect tab.stored(:local, "journal") == newer
+  expect text_of(tab, "#year") == "1837" and tab.is_enabled("Bury 4,170 eggs")
+}
