@@ -8,6 +8,10 @@ pub fn text_of(tab: BrowserTab, selector: Str) -> Text { tab.texts(css(selector)
 
 pub fn saved_text(generations: List<List<Clutch>>) -> Text { json.encode(Journal { generations }) }
 
+pub fn saved_in(tab: BrowserTab) -> Journal {
+  json.decode<Journal>(tab.stored(:local, "journal") else "")
+}
+
 pub fn open_game(generations: List<List<Clutch>>) -> BrowserTab {
   tab = open_blank_tab()
   tab.store(:local, "journal", saved_text(generations))
