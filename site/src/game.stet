@@ -45,21 +45,27 @@ pub fn link_terms(are_linked: Bool) { @are_terms_linked = are_linked }
 // A generation can bury nothing only if older broods will carry the dynasty on.
 pub live can_bury = not @dynasty.is_over() and @plan.placed() + @dynasty.nymphs() > 0
 
-pub fn bury() {
-  if not @can_bury { return }
-  save(Journal { ..@choices, generations: @choices.generations + [@plan.to_bury()] })
+// Returns whether the plan was buried.
+pub fn bury() -> Bool {
+  @can_bury and save(Journal { ..@choices, generations: @choices.generations + [@plan.to_bury()] })
 }
 
 pub fn take_back() {
   var earlier = copy @choices
   clutches = earlier.generations.pop() else return
-  save(earlier)
-  @draft = Plan.for_clutches(@dynasty, clutches)
+  if save(earlier) { @draft = Plan.for_clutches(@dynasty, clutches) }
 }
 
-pub fn start_over(peak_year: u16) { save(Journal { peak_year }) }
+pub fn start_over(peak_year: u16) { _ = save(Journal { peak_year }) }
 
-fn save(changed: Journal) {
-  @saved.set(changed)
+// A tab that was frozen may have missed another's saves. Then this returns false, and the tab takes
+// up the newer game instead of saving over it.
+fn save(changed: Journal) -> Bool {
+  shown = copy @choices
   @draft = none
+  @saved.change(newest => {
+    if newest != shown { return false }
+    newest = changed
+    true
+  })
 }

@@ -34,10 +34,9 @@ pub live summer = summers.summer_of(@shown, @shown.year)
 pub live summers_so_far = summers.all_summers(@shown)
 
 pub fn bury() {
-  if @is_playing or not game.can_bury { return }
+  if @is_playing { return }
   laid = game.dynasty.year
-  game.bury()
-  play_after(laid)
+  if game.bury() { play_after(laid) } else { @is_riding = false }
 }
 
 pub fn toggle_riding() {
@@ -59,7 +58,7 @@ action play_after(start: Int) {
   while year < game.dynasty.year {
     year += 1
     await play_year(year)
-    if @is_riding and year == game.dynasty.year { game.bury() }
+    if @is_riding and year == game.dynasty.year { @is_riding = game.bury() }
   }
 
   finish()
