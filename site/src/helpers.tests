@@ -2,7 +2,20 @@ import json
 import test_tabs { BrowserTab, css, open_blank_tab }
 import ./dynasty { Clutch }
 import ./journal { Journal }
+import ./speaker { Speaker }
+import ./synth
 import ./woods { Wood }
+
+// `sounds` is how many recordings have been started since it was last stopped.
+pub data QuietSpeaker { sounds: Int = 0 }
+
+pub QuietSpeaker is Speaker {
+  fn wake(self) {}
+
+  fn play(edit self, _recording: synth.Recording) { @sounds += 1 }
+
+  fn stop(edit self) { @sounds = 0 }
+}
 
 pub fn text_of(tab: BrowserTab, selector: Str) -> Text { tab.texts(css(selector)).join(" | ") }
 

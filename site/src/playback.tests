@@ -1,18 +1,7 @@
 import test_tabs { css, open_tab, wait }
 import ./dynasty { Clutch }
-import ./helpers { open_game, text_of }
+import ./helpers { QuietSpeaker, open_game, text_of }
 import ./journal { Journal }
-
-// `sounds` is how many recordings have been started since it was last stopped.
-type QuietSpeaker { sounds: Int = 0 }
-
-QuietSpeaker is Speaker {
-  fn wake(self) {}
-
-  fn play(edit self, _recording: synth.Recording) { @sounds += 1 }
-
-  fn stop(edit self) { @sounds = 0 }
-}
 
 with test_tabs, Speaker = QuietSpeaker {}
 

@@ -1,0 +1,67 @@
+// What becomes of a game across tabs and reloads.
+import json
+import test_tabs { css, wait }
+import ./helpers { QuietSpeaker, open_game, overlapping_generations, saved_in, text_of }
+import ./journal { Journal }
+import ./speaker { Speaker }
+
+with test_tabs, Speaker = QuietSpeaker {}
+
+// A tab that's frozen in the background isn't told of other tabs' saves.
+test "a tab that has missed three burials doesn't erase them" {
+  tab = open_game([])
+  newer = helpers.saved_text(overlapping_generations())
+  tab.store(:local, "journal", newer, is_heard: false)
+  tab.click("Bury 400 eggs")
+  expect tab.stored(:local, "journal") == newer
+  expect text_of(tab, "#year") == "1837" and tab.is_enabled("Bury 4,170 eggs")
+}
+
+table Move   | button: Str {
+  bury       | "#bury"
+  ride       | ".ride"
+  take_back  | ".buttons .ghost"
+  start_over | ".tools > :last-child"
+}
+
+test "every move changes just the game that its tab shows, or else brings the tab up to date" {
+  shown = overlapping_generations()[..each(0, 2)]
+  newest = Journal {
+    peak_year: each(1814, 1818),
+    generations: overlapping_generations()[..each(0..=3)],
+  }
+
+  move = each(Move.all)
+  tab = open_game(shown)
+  if tab.is_disabled(css(move.button)) { return }
+
+  tab.store(:local, "journal", json.encode(newest), is_heard: false)
+  tab.click(css(move.button))
+  if tab.is_visible("Start again") { tab.click("Start again") }
+
+  if newest != (Journal { generations: shown }) {
+    wait(10s)
+    expect saved_in(tab) == newest and text_of(tab, "#year") == "{newest.replay().year}"
+    return
+  }
+
+  kept = saved_in(tab).generations
+  expect match move {
+    :bury | :ride => kept.size == shown.size + 1 and kept[..shown.size] == shown
+    :take_back => kept == shown[..shown.size - 1]
+    :start_over => kept.is_empty()
+  }
+}
+
+test "a game goes on, with a notice, when the browser has no room to save it" {
+  tab = open_game([])
+  tab.set_storage_full(true)
+  for _ in 0..3 {
+    tab.click(css("#bury"))
+    tab.click("Skip")
+  }
+
+  tab.click("Take back")
+  expect text_of(tab, "#year") == "1837"
+  expect tab.has_text(css("[role=alert]"), "couldn't be saved")
+}
