@@ -1,6 +1,6 @@
 // What becomes of a game across tabs and reloads.
 import json
-import test_tabs { css, wait }
+import test_tabs { css, open_tab, wait }
 import ./helpers { QuietSpeaker, open_game, overlapping_generations, saved_in, text_of }
 import ./journal { Journal }
 import ./speaker { Speaker }
@@ -64,4 +64,15 @@ test "a game goes on, with a notice, when the browser has no room to save it" {
   tab.click("Take back")
   expect text_of(tab, "#year") == "1837"
   expect tab.has_text(css("[role=alert]"), "couldn't be saved")
+}
+
+test "a ride doesn't play on in a new game that another tab has begun" {
+  tab = open_game([])
+  other = open_tab("/")
+  other.set_frame_rate(2)
+  tab.click("Let it ride")
+  wait(3s)
+  for label in ["New game", "Start again", "Bury 400 eggs"] { other.click(label) }
+  wait(10s)
+  expect saved_in(tab).generations.size == 1 and text_of(other, "#year") == "1820"
 }
