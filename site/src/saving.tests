@@ -76,3 +76,18 @@ test "a ride doesn't play on in a new game that another tab has begun" {
   wait(10s)
   expect saved_in(tab).generations.size == 1 and text_of(other, "#year") == "1820"
 }
+
+// The ride's first summer is recorded at 2,565 ms, and is singing at 3 s.
+test "a ride buries nothing more once another tab has changed the game" {
+  tab = open_game([])
+  tab.click("Let it ride")
+  wait(each(1s, 2565ms, 3s))
+  ridden = saved_in(tab)
+  longer = Journal { generations: overlapping_generations() }
+  changes: List<Journal> =
+    each([longer], [Journal { ..ridden, peak_year: 1818 }], [Journal {}], [Journal {}, ridden])
+  for changed in changes { tab.store(:local, "journal", json.encode(changed)) }
+
+  wait(15s)
+  expect saved_in(tab) == changes.last() and tab.is_enabled("Let it ride")
+}
