@@ -20,7 +20,9 @@ lays more eggs. Then press **Bury**, and listen.
 - **Take back** undoes a burial.
 - **Hear it all** plays your centuries again, and **Save the chorus** downloads them as a WAV file.
 - **New game** shifts the birds' rhythms. The game in progress is saved in your browser, and all
-  its tabs share it. A summer falls silent if another tab takes it back or turns the sound off.
+  its tabs share it. A summer falls silent if another tab takes it back or turns the sound off, and
+  a ride ends if another tab changes the game. A move in a tab that's out of date isn't made, and
+  that tab shows the newer game instead.
 
 ## The rules that it keeps
 

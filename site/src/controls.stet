@@ -61,11 +61,11 @@ view RideButton() {
   <button
     class="ride"
     data-tip="Bury this plan, and let each generation repeat its parents' term"
-    disabled={not playback.is_riding and (playback.is_playing or not game.can_bury)}
+    disabled={not game.is_riding and (playback.is_playing or not game.can_bury)}
     on.click={playback.toggle_riding()}
   >
-    <Icon name={if playback.is_riding { icons.hand } else { icons.repeat }}/>
-    if playback.is_riding { "Stop riding" } else { "Let it ride" }
+    <Icon name={if game.is_riding { icons.hand } else { icons.repeat }}/>
+    if game.is_riding { "Stop riding" } else { "Let it ride" }
   </button>
 }
 

@@ -12,11 +12,20 @@ var draft: Plan? = none
 // Whether choosing one wood's term moves the other woods' too.
 pub var are_terms_linked = true
 
-live saved = storage.slot("journal", Journal {}, on.outside_change: @draft = none)
+// While this is true, each new generation is buried by habit, without asking the player.
+pub var is_riding = false
+
+live saved = storage.slot("journal", Journal {}, on.outside_change: give_way())
 
 pub live choices = @saved.value
 pub live dynasty = @choices.replay()
 pub live plan = @draft else Plan.by_habit(@dynasty)
+
+// The player has moved on in another tab.
+fn give_way() {
+  @draft = none
+  @is_riding = false
+}
 
 fn revise(change: fn(edit Plan)) {
   var revised = copy @plan
@@ -42,6 +51,8 @@ pub fn set_term(index: Int, term: Term) {
 
 pub fn link_terms(are_linked: Bool) { @are_terms_linked = are_linked }
 
+pub fn set_riding(is_wanted: Bool) { @is_riding = is_wanted }
+
 // A generation can bury nothing only if older broods will carry the dynasty on.
 pub live can_bury = not @dynasty.is_over() and @plan.placed() + @dynasty.nymphs() > 0
 
@@ -63,9 +74,12 @@ pub fn start_over(peak_year: u16) { _ = save(Journal { peak_year }) }
 fn save(changed: Journal) -> Bool {
   shown = copy @choices
   @draft = none
-  @saved.change(newest => {
+  is_saved = @saved.change(newest => {
     if newest != shown { return false }
     newest = changed
     true
   })
+
+  if not is_saved { give_way() }
+  is_saved
 }

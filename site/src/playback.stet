@@ -15,9 +15,6 @@ var playing_year: Int? = none
 // The summer whose recording the speaker is playing.
 var sounding: Summer? = none
 
-// While this is true, each new generation is buried by habit, without asking the player.
-pub var is_riding = false
-
 live sound_setting = storage.slot("has_sound", true)
 
 pub live has_sound = @sound_setting.value
@@ -36,12 +33,12 @@ pub live summers_so_far = summers.all_summers(@shown)
 pub fn bury() {
   if @is_playing { return }
   laid = game.dynasty.year
-  if game.bury() { play_after(laid) } else { @is_riding = false }
+  if game.bury() { play_after(laid) }
 }
 
 pub fn toggle_riding() {
-  @is_riding = not @is_riding and game.can_bury
-  if @is_riding { bury() }
+  game.set_riding(not game.is_riding and game.can_bury)
+  if game.is_riding { bury() }
 }
 
 pub fn listen_from_start() { play_after(first_year) }
@@ -58,7 +55,7 @@ action play_after(start: Int) {
   while year < game.dynasty.year {
     year += 1
     await play_year(year)
-    if @is_riding and year == game.dynasty.year { @is_riding = game.bury() }
+    if game.is_riding and year == game.dynasty.year { _ = game.bury() }
   }
 
   finish()
@@ -121,7 +118,7 @@ pub fn skip() {
 fn finish() {
   hush()
   @playing_year = none
-  @is_riding = false
+  game.set_riding(false)
 }
 
 pub fn toggle_sound() { @sound_setting.set(not @has_sound) }
