@@ -50,8 +50,9 @@ These are proved, for every call that returns. Each says where its proof stops.
     recordings as bytes is only tested.
 - **A game is what you chose.** Replaying the saved choices takes the generations in order, and
   buries all of each one that has the eggs, room and years for it. There's no other brood but
-  hybrids, and no summer's eggs are passed over. That the planner's plans always fit, and saving
-  them, are only tested.
+  hybrids, and no summer's eggs are passed over. Saving the choices is only tested.
+- **A plan always fits.** However it's edited, it has the eggs, room and years to be buried in full,
+  in the generation that it was made for.
 - **Only broods of different terms interbreed,** and at least half of a brood's survivors breed true.
   Each of the others leaves one egg, on up to three neighboring terms. Which terms is only tested.
 - A burial can't spend eggs that you don't have, and a wood never holds more than it has room for.

@@ -91,7 +91,7 @@ spec fn has_buried_all(dynasty: Dynasty, clutches: [Clutch], laid: Year) -> Bool
 }
 
 // There are eggs, room and years enough for all of these.
-spec fn can_bury_all(dynasty: Dynasty, clutches: [Clutch]) -> Bool {
+pub spec fn can_bury_all(dynasty: Dynasty, clutches: [Clutch]) -> Bool {
   opaque
   clutches.sum(it => it.eggs) <= dynasty.eggs
     and every clutch in clutches { clutch.eggs > 0 and dynasty.year + clutch.term <= last_year }
@@ -110,11 +110,11 @@ proof fn first_fits(dynasty: Dynasty, clutches: [Clutch]) {
   }
 }
 
-spec fn eggs_for(wood: Wood, clutches: [Clutch]) -> Int {
+pub spec fn eggs_for(wood: Wood, clutches: [Clutch]) -> Int {
   clutches.sum(it => if it.wood == wood { it.eggs } else { 0 })
 }
 
-spec fn room_in(dynasty: Dynasty, wood: Wood) -> Int {
+pub spec fn room_in(dynasty: Dynasty, wood: Wood) -> Int {
   wood.room - dynasty.colonies[Int(wood)].buried.sum(it => it.size)
 }
 

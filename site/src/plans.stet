@@ -2,6 +2,7 @@
 import ./broods { Term, last_year, longest_term }
 import ./dynasty { Clutch, Dynasty }
 import ./feast { Count }
+import ./journal { can_bury_all, eggs_for, room_in }
 import ./summers
 import ./woods { Wood }
 
@@ -15,10 +16,37 @@ pub type Plan {
   eggs: Count,
   free_room: List<Count>,
 }
+  claim @clutches.size >= Wood.all.size and @free_room.size == Wood.all.size
+  claim every wood: Wood { @clutches[Int(wood)].wood == wood }
+  claim every i in 0..@clutches.size {
+    every j in 0..i {
+      @clutches[i].wood != @clutches[j].wood or @clutches[i].term != @clutches[j].term
+    }
+  }
+  // It never asks for more eggs, room or years than it was given, and no edit gives it more.
+  claim @clutches.sum(it => it.eggs) <= @eggs
+  claim every wood: Wood { eggs_for(wood, @clutches) <= @free_room[Int(wood)] }
+  claim every clutch in @clutches { clutch.term <= @longest }
+  claim every method { identical(self, Plan { ..old self, clutches: @clutches }) }
+
+// Whether the plan was given this dynasty's eggs, room and years.
+spec fn Plan.is_for(self, dynasty: Dynasty) -> Bool {
+  @eggs == dynasty.eggs
+    and (dynasty.year == last_year or @longest == min(last_year - dynasty.year, longest_term))
+    and every wood: Wood { @free_room[Int(wood)] == room_in(dynasty, wood) }
+}
+
+// However a plan is edited, a replay buries all of it.
+pub proof fn plan_fits(plan: Plan, dynasty: Dynasty) {
+  require plan.is_for(dynasty) and dynasty.year < last_year
+  claim can_bury_all(dynasty, plan.to_bury())
+  claim plan.to_bury().sum(it => it.eggs) == plan.clutches.sum(it => it.eggs)
+}
 
 // Left to itself, a generation repeats its parents' term and fills the woods from the smallest.
 pub fn Plan.by_habit(dynasty: Dynasty) -> Plan {
   spec swarms = summers.summer_of(dynasty, dynasty.year).swarms
+  claim result.is_for(dynasty)
   claim result.clutches.map(it => it.wood) == Wood.all
 
   // The term is that of the brood with the most survivors, cut to the years that are left.
@@ -48,6 +76,8 @@ pub fn Plan.by_habit(dynasty: Dynasty) -> Plan {
 
 // The plan that buries these clutches, so that a burial that's taken back can be adjusted.
 pub fn Plan.for_clutches(dynasty: Dynasty, clutches: [Clutch]) -> Plan {
+  claim result.is_for(dynasty)
+
   var plan = Plan.by_habit(dynasty)
   for edit clutch in plan.clutches { clutch.eggs = 0 }
   if clutches.first() is some(first) { plan.set_term_everywhere(first.term) }
@@ -91,20 +121,47 @@ pub fn Plan.most_eggs(self, index: Int) -> Count {
 
 // A clutch grows from the spare eggs first, and then at the expense of the others.
 pub fn Plan.set_eggs(edit self, index: Int, eggs: Int) {
+  claim @clutches[index].eggs == eggs.clamp(0, min(@eggs, @free_room[Int(@clutches[index].wood)]))
+
   wood = @clutches[index].wood
-  @clutches[index].eggs = eggs.clamp(0, @most_eggs(index))
-  @take_from_others(index, -@room_left(wood), it => it.wood == wood)
-  @take_from_others(index, @placed() - @eggs, _ => true)
+  wanted = eggs.clamp(0, @most_eggs(index))
+  @clutches[index].eggs = 0
+  @set_aside(wanted - @room_left(wood), wood)
+  @set_aside(wanted - @spare(), none)
+  @clutches[index].eggs = wanted
 }
 
-fn Plan.take_from_others(edit self, index: Int, eggs: Int, may_give: fn(Clutch) -> Bool) {
+// Takes eggs out of the latest clutches, in one wood or else in any.
+fn Plan.set_aside(edit self, eggs: Int, only_in: Wood?) {
+  spec before = old @clutches
+  claim has_only_shrunk(before, @clutches)
+  claim eggs_within(only_in, @clutches) == max(eggs_within(only_in, before) - max(eggs, 0), 0)
+
   var owed = max(eggs, 0)
   for other in reverse 0..@clutches.size {
-    if other == index or not may_give(@clutches[other]) { continue }
+    invariant owed >= 0 and has_only_shrunk(before, @clutches)
+    invariant eggs_within(only_in, @clutches) - owed == eggs_within(only_in, before) - max(eggs, 0)
+    invariant owed == 0 or eggs_within(only_in, @clutches[other..]) == 0
+
+    if only_in is some(wood) and @clutches[other].wood != wood { continue }
     given = min(owed, @clutches[other].eggs)
     @clutches[other].eggs -= given
     owed -= given
   }
+}
+
+spec fn has_only_shrunk(before: [Clutch], after: [Clutch]) -> Bool {
+  after.size == before.size
+    and (every i in 0..after.size {
+      after[i].wood == before[i].wood
+        and after[i].term == before[i].term
+        and after[i].eggs <= before[i].eggs
+    })
+    and every wood: Wood { eggs_for(wood, after) <= eggs_for(wood, before) }
+}
+
+spec fn eggs_within(only_in: Wood?, clutches: [Clutch]) -> Int {
+  if only_in is some(wood) { eggs_for(wood, clutches) } else { clutches.sum(it => it.eggs) }
 }
 
 fn Plan.room_left(self, wood: Wood) -> Int {
@@ -135,6 +192,10 @@ pub fn Plan.set_term_everywhere(edit self, term: Term) {
 
 // The term that another cycle in this wood would start with, or none if it can't have another.
 pub fn Plan.free_term(self, wood: Wood) -> Term? {
+  claim if result is some(term) {
+    term <= @longest and every clutch in @clutches { clutch.wood != wood or clutch.term != term }
+  }
+
   taken = @clutches.filter(it => it.wood == wood).map(it => Int(it.term))
   if taken.size >= most_cycles_in_a_wood { return none }
   for term in reverse 1..=@longest {
