@@ -91,3 +91,10 @@ test "a ride buries nothing more once another tab has changed the game" {
   wait(15s)
   expect saved_in(tab) == changes.last() and tab.is_enabled("Let it ride")
 }
+
+test "a plan that was taken back is still there after a reload" {
+  tab = open_game(overlapping_generations()[..2])
+  tab.click("Take back")
+  tab.reload()
+  expect tab.value("Eggs in Orchard") == "1000" and tab.value("Eggs in Orchard, cycle 2") == "428"
+}
