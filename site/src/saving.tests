@@ -1,9 +1,11 @@
 // What becomes of a game across tabs and reloads.
 import json
-import test_tabs { css, open_tab, wait }
+import test_tabs { BrowserTab, css, open_tab, wait }
+import ./broods { Term }
 import ./helpers { QuietSpeaker, open_game, overlapping_generations, saved_in, text_of }
 import ./journal { Journal }
 import ./speaker { Speaker }
+import ./woods { Wood }
 
 with test_tabs, Speaker = QuietSpeaker {}
 
@@ -97,4 +99,38 @@ test "a plan that was taken back is still there after a reload" {
   tab.click("Take back")
   tab.reload()
   expect tab.value("Eggs in Orchard") == "1000" and tab.value("Eggs in Orchard, cycle 2") == "428"
+}
+
+type Edit = eggs(Wood, u8) | term(Wood, Term) | split(Wood) | merge(Wood) | link | take_back
+type Edits = List<Edit> where it.size <= 8
+
+fn click_if_offered(tab: BrowserTab, label: Str) {
+  if tab.count(label) == 1 and tab.is_enabled(label) { tab.click(label) }
+}
+
+fn make_edit(tab: BrowserTab, change: Edit) {
+  match change {
+    :eggs(wood, eggs) => tab.type("Share of the eggs for {wood.title}", "{eggs}")
+    :term(wood, term) => click_if_offered(tab, "{term.with_noun("year", "years")} in {wood.title}")
+    :split(wood) => click_if_offered(tab, "Add a cycle in {wood.title}")
+    :merge(wood) => click_if_offered(tab, "Remove {wood.title}, cycle 2")
+    :link => tab.click("Change every wood's term together")
+    :take_back => click_if_offered(tab, "Take back")
+  }
+}
+
+// A forecast names its clutch's year, even if it has no eggs.
+fn desk(tab: BrowserTab) -> (Text, List<Text>, Bool) {
+  eggs = Wood.all.map(wood => tab.value("Eggs in {wood.title}"))
+  (text_of(tab, ".controls, .forecast"), eggs, tab.is_checked("Change every wood's term together"))
+}
+
+test "however the plan is edited, a reload leaves it as it was" (edits: Edits) {
+  set_time_limit(120s)
+  tab = open_game(overlapping_generations()[..2])
+  for change in edits { make_edit(tab, change) }
+
+  before = desk(tab)
+  tab.reload()
+  expect desk(tab) == before
 }
