@@ -23,6 +23,8 @@ lays more eggs. Then press **Bury**, and listen.
   its tabs share it. A summer falls silent if another tab takes it back or turns the sound off, and
   a ride ends if another tab changes the game. A move in a tab that's out of date isn't made, and
   that tab shows the newer game instead.
+- Each tab has its own half-made plan. The one that you changed last is saved, and is there when you
+  open the page again.
 
 ## The rules that it keeps
 
@@ -52,7 +54,8 @@ These are proved, for every call that returns. Each says where its proof stops.
   buries all of each one that has the eggs, room and years for it. There's no other brood but
   hybrids, and no summer's eggs are passed over. Saving the choices is only tested.
 - **A plan always fits.** However it's edited, it has the eggs, room and years to be buried in full,
-  in the generation that it was made for.
+  in the generation that it was made for. It can be restored exactly from its clutches, though
+  storing those is only tested.
 - **Only broods of different terms interbreed,** and at least half of a brood's survivors breed true.
   Each of the others leaves one egg, on up to three neighboring terms. Which terms is only tested.
 - A burial can't spend eggs that you don't have, and a wood never holds more than it has room for.
@@ -65,8 +68,8 @@ site/src/model.tests compares generated games with a plain model of the rules, y
 test/listen.mjs listens to the built page in Chromium. The sound's levels were measured, but nobody
 has yet judged it by ear.
 
-Two things are checked at run time. A save that can't be read gives a new game, and a clutch that
-doesn't fit, in a save that was edited by hand, isn't buried.
+Three things are checked at run time. A save that can't be read gives a new game. In one that was
+edited by hand, a clutch that doesn't fit isn't buried, and a plan that doesn't fit gives way to habit.
 
     stet prove --thorough
     stet test --thorough --scripts

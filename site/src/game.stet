@@ -1,36 +1,47 @@
 // The game in progress: the saved journal, and the plan that's being drafted.
+import json { Json }
 import storage
 import ./broods { Term }
+import ./dynasty { Clutch }
 import ./journal { Journal }
 import ./plans { Plan }
 import ./woods { Wood }
 
-// This is none until the player changes the plan. A draft is for one generation, so it's dropped
-// whenever the journal changes, here or in another tab.
-var draft: Plan? = none
+// A plan that the player has changed. It's only for the generation that follows these choices.
+data Draft { choices: Journal, clutches: List<Clutch> }
+Draft is Json
 
-// Whether choosing one wood's term moves the other woods' too.
-pub var are_terms_linked = true
+live saved = storage.slot("journal", Journal {}, on.outside_change: @is_riding = false)
+live saved_draft = storage.slot<Draft?>("draft", none)
+live link_setting = storage.slot("are_terms_linked", true)
+
+// Each tab has a draft of its own, which starts as the last one that was saved.
+var draft: Draft? = @saved_draft.value
 
 // While this is true, each new generation is buried by habit, without asking the player.
 pub var is_riding = false
 
-live saved = storage.slot("journal", Journal {}, on.outside_change: give_way())
+// Whether choosing one wood's term moves the other woods' too.
+pub live are_terms_linked = @link_setting.value
 
 pub live choices = @saved.value
 pub live dynasty = @choices.replay()
-pub live plan = @draft else Plan.by_habit(@dynasty)
+pub live plan = drafted_plan() else Plan.by_habit(@dynasty)
 
-// The player has moved on in another tab.
-fn give_way() {
-  @draft = none
-  @is_riding = false
+fn drafted_plan() -> Plan? {
+  drafted = try @draft
+  if drafted.choices == @choices { Plan.restore(@dynasty, drafted.clutches) } else { none }
+}
+
+fn set_draft(revised: Plan?) {
+  @draft = revised.map(it => Draft { choices: @choices, clutches: it.clutches })
+  @saved_draft.set(@draft)
 }
 
 fn revise(change: fn(edit Plan)) {
   var revised = copy @plan
   change(edit revised)
-  @draft = revised
+  set_draft(revised)
 }
 
 pub fn set_eggs(index: Int, eggs: Int) { revise(it => it.set_eggs(index, eggs)) }
@@ -49,7 +60,7 @@ pub fn set_term(index: Int, term: Term) {
   }
 }
 
-pub fn link_terms(are_linked: Bool) { @are_terms_linked = are_linked }
+pub fn link_terms(are_linked: Bool) { @link_setting.set(are_linked) }
 
 pub fn set_riding(is_wanted: Bool) { @is_riding = is_wanted }
 
@@ -64,7 +75,7 @@ pub fn bury() -> Bool {
 pub fn take_back() {
   var earlier = copy @choices
   clutches = earlier.generations.pop() else return
-  if save(earlier) { @draft = Plan.for_clutches(@dynasty, clutches) }
+  if save(earlier) { set_draft(Plan.for_clutches(@dynasty, clutches)) }
 }
 
 pub fn start_over(peak_year: u16) { _ = save(Journal { peak_year }) }
@@ -73,13 +84,12 @@ pub fn start_over(peak_year: u16) { _ = save(Journal { peak_year }) }
 // up the newer game instead of saving over it.
 fn save(changed: Journal) -> Bool {
   shown = copy @choices
-  @draft = none
   is_saved = @saved.change(newest => {
     if newest != shown { return false }
     newest = changed
     true
   })
 
-  if not is_saved { give_way() }
+  if is_saved { set_draft(none) } else { @is_riding = false }
   is_saved
 }

@@ -96,6 +96,31 @@ pub fn Plan.for_clutches(dynasty: Dynasty, clutches: [Clutch]) -> Plan {
   plan
 }
 
+// The plan that has just these clutches, or none if they don't make a plan for this dynasty.
+pub fn Plan.restore(dynasty: Dynasty, clutches: [Clutch]) -> Plan? {
+  claim if result is some(plan) { plan.is_for(dynasty) and plan.clutches == clutches }
+  claim if result is none and dynasty.year < last_year {
+    every plan: Plan { not plan.is_for(dynasty) or plan.clutches != clutches }
+  }
+
+  habit = Plan.by_habit(dynasty)
+  if clutches.size < Wood.all.size or clutches.sum(it => it.eggs) > habit.eggs { return none }
+  for index, clutch in clutches {
+    if not is_extra(index) and Int(clutch.wood) != index { return none }
+    if clutch.term > habit.longest { return none }
+    if clutches[..index].any(it => it.wood == clutch.wood and it.term == clutch.term) {
+      return none
+    }
+  }
+
+  for wood in Wood.all {
+    eggs = clutches.sum(it => if it.wood == wood { it.eggs } else { 0 })
+    if eggs > habit.free_room[Int(wood)] { return none }
+  }
+
+  Plan { ..habit, clutches }
+}
+
 pub fn is_extra(index: Int) -> Bool { index >= Wood.all.size }
 
 pub fn Plan.placed(self) -> Count { @clutches.sum(it => it.eggs) }

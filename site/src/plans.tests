@@ -118,3 +118,20 @@ test "however a plan is edited, it can be buried and its forecasts come true" (s
     plan = Plan.by_habit(dynasty)
   }
 }
+
+test "clutches that were edited by hand are restored only if they make a plan" {
+  dynasty = third_generation()
+  var clutches = copy Plan.by_habit(dynasty).clutches
+  clutches[1].eggs -= 1
+  for (wood, term, eggs, is_plan) in [
+    (Wood.creek, 5, 1, true),
+    (Wood.creek, 5, 2, false),
+    (Wood.creek, 13, 1, false),
+    (Wood.orchard, 5, 1, false),
+  ] {
+    expect (Plan.restore(dynasty, clutches + [Clutch { wood, term, eggs }]) is not none) == is_plan
+  }
+
+  expect Plan.restore(dynasty, clutches[..3]) is none
+  expect Plan.restore(dynasty, clutches.reversed()) is none
+}

@@ -134,3 +134,16 @@ test "however the plan is edited, a reload leaves it as it was" (edits: Edits) {
   tab.reload()
   expect desk(tab) == before
 }
+
+test "a plan outlasts its tab, but isn't used for another game or generation" {
+  closed = open_game([])
+  closed.click("5 years in Orchard")
+  closed.close()
+  tab = open_tab("/")
+  expect tab.is_checked("5 years in Orchard")
+
+  other = each(Journal { peak_year: 1818 }, Journal { generations: overlapping_generations()[..1] })
+  tab.store(:local, "journal", json.encode(other))
+  tab.reload()
+  expect tab.is_checked("17 years in Orchard")
+}
