@@ -1,4 +1,4 @@
-import test_tabs { BrowserTab, css, open_tab }
+import test_tabs { BrowserTab, css, open_tab, wait }
 import ./helpers
 
 with test_tabs
@@ -106,4 +106,22 @@ test "a wood's room and its tips count what's already buried there" {
     == "1827: Wrens eat up to 338. Each survivor lays 1.4 eggs."
   expect tab.attribute(css("#plan-orchard .term:nth-child(13)"), "data-tip")
     == "1837: Wrens eat up to 150. Another 1,000 emerge here. Each survivor lays 3.4 eggs."
+}
+
+// How many cicadas the gold that shows above the birds stands for, going by the birds' own bar.
+fn gold_above_birds(tab: BrowserTab, term: Int, resident_appetite: Int) -> F64 {
+  column = "#plan-orchard .clutch:first-of-type .term:nth-child({term})"
+  gold = tab.bounding_box(css("{column} .cicadas"))
+  birds = tab.bounding_boxes(css("{column} :is(.resident, .boom)"))
+  birds_top = birds[birds.size - 1].y
+  (birds_top - gold.y).clamp(0.0, gold.height) / birds[0].height * F64(resident_appetite)
+}
+
+test "a small clutch that's sheltered by a large brood shows its survivors in gold" {
+  tab = helpers.open_game(helpers.overlapping_generations()[..2])
+  tab.type("Share of the eggs for Orchard", "140")
+  tab.click("13 years in Orchard")
+  wait(1s)
+  expect forecasts(tab)[0].starts_with("1837: 19 eaten, 121 survive.")
+  expect (gold_above_birds(tab, 13, 150) - 121.0).abs() < 3.0
 }
