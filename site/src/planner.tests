@@ -1,5 +1,6 @@
 import test_tabs { BrowserTab, css, open_tab, wait }
 import ./helpers
+import ./journal { Journal }
 
 with test_tabs
 
@@ -124,4 +125,23 @@ test "a small clutch that's sheltered by a large brood shows its survivors in go
   wait(1s)
   expect forecasts(tab)[0].starts_with("1837: 19 eaten, 121 survive.")
   expect (gold_above_birds(tab, 13, 150) - 121.0).abs() < 3.0
+}
+
+test "a column's gold is what really survives, with or without company or a boom" {
+  earlier = helpers.overlapping_generations()[..2]
+  tab = helpers.open_game(earlier)
+  eggs = each(1, 60, 140, 300, 531)
+  tab.type("Share of the eggs for Orchard", "{eggs}")
+  wait(1s)
+  for term in 1..=17 {
+    var orchard = copy Journal { generations: earlier }.replay().colony(:orchard)
+    orchard.bury(eggs, term)
+    for _ in 0..term { orchard = orchard.next_year() }
+
+    own = orchard.history.filter(it => it.brood.laid == 1824)
+    drawn = gold_above_birds(tab, term, orchard.appetite(orchard.year).resident)
+
+    // Three cicadas are a fifth of a pixel here.
+    expect (drawn - F64(own[0].survivors)).abs() < 3.0
+  }
 }
