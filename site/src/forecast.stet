@@ -11,6 +11,11 @@ import ./plans { Plan }
 // A year that a clutch could emerge in. `company` is how many others would come up in its wood.
 pub data Prospect { key term: Term, year: Int, appetite: Appetite, company: Count }
 
+// How many of the company the birds would eat, if this many came up with them.
+pub fn Prospect.company_eaten(self, eggs: Count) -> Count {
+  feast.eaten_from([@company, eggs], @appetite.total())[0]
+}
+
 pub data Outcome { eaten: Count, survivors: Count, interbred: Count, eggs: Count }
 
 fn future(colony: Colony, clutches: [Clutch]) -> Colony {

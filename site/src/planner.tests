@@ -109,13 +109,12 @@ test "a wood's room and its tips count what's already buried there" {
     == "1837: Wrens eat up to 150. Another 1,000 emerge here. Each survivor lays 3.4 eggs."
 }
 
-// How many cicadas the gold that shows above the birds stands for, going by the birds' own bar.
-fn gold_above_birds(tab: BrowserTab, term: Int, resident_appetite: Int) -> F64 {
+// How many of a clutch's eggs the gold that shows above the birds stands for.
+fn gold_above_birds(tab: BrowserTab, term: Int, eggs: Int) -> F64 {
   column = "#plan-orchard .clutch:first-of-type .term:nth-child({term})"
   gold = tab.bounding_box(css("{column} .cicadas"))
-  birds = tab.bounding_boxes(css("{column} :is(.resident, .boom)"))
-  birds_top = birds[birds.size - 1].y
-  (birds_top - gold.y).clamp(0.0, gold.height) / birds[0].height * F64(resident_appetite)
+  birds_top = tab.bounding_box(css("{column} .boom")).y
+  (birds_top - gold.y).clamp(0.0, gold.height) / gold.height * F64(eggs)
 }
 
 test "a small clutch that's sheltered by a large brood shows its survivors in gold" {
@@ -124,7 +123,7 @@ test "a small clutch that's sheltered by a large brood shows its survivors in go
   tab.click("13 years in Orchard")
   wait(1s)
   expect forecasts(tab)[0].starts_with("1837: 19 eaten, 121 survive.")
-  expect (gold_above_birds(tab, 13, 150) - 121.0).abs() < 3.0
+  expect (gold_above_birds(tab, 13, 140) - 121.0).abs() < 3.0
 }
 
 test "a column's gold is what really survives, with or without company or a boom" {
@@ -139,7 +138,7 @@ test "a column's gold is what really survives, with or without company or a boom
     for _ in 0..term { orchard = orchard.next_year() }
 
     own = orchard.history.filter(it => it.brood.laid == 1824)
-    drawn = gold_above_birds(tab, term, orchard.appetite(orchard.year).resident)
+    drawn = gold_above_birds(tab, term, eggs)
 
     // Three cicadas are a fifth of a pixel here.
     expect (drawn - F64(own[0].survivors)).abs() < 3.0

@@ -9,7 +9,7 @@
 
 .column { position: relative; height: 4.75rem; filter: brightness(0.68) }
 :checked ~ .column { filter: none }
-.pile { position: absolute; inset: 0; display: flex; flex-direction: column-reverse }
+.pile { position: absolute; inset: 0; display: flex; flex-direction: column-reverse; transition: translate 0.15s }
 .pile span { transition: height 0.15s }
 
 .years { font-size: 0.625rem; line-height: 1.7; letter-spacing: -0.03em; text-align: center; color: var(--muted-foreground); border-radius: 3px }

@@ -28,14 +28,17 @@ pub view TermPicker(index: Int, label: Str) {
   </div>
 }
 
-// The birds stand in front of the cicadas, so whatever shows above them survives.
+// The birds stand in front of the cicadas, so whatever shows above them survives. The birds share
+// their meal, so the clutch stands on the part of it that's taken from its company.
 view Column(prospect: Prospect, eggs: Int, tallest: Int) {
   fn percent(count: Int) -> F64 { (100.0 * F64(count) / F64(tallest)).round_to(1) }
 
   <span class="column">
-    <span class="pile">
-      <span class="cicadas" style.height="{percent(eggs)}%"></span>
+    <span class="pile" style.translate="0px {-percent(eggs)}%">
       <span class="company" style.height="{percent(prospect.company)}%"></span>
+    </span>
+    <span class="pile" style.translate="0px {-percent(prospect.company_eaten(eggs))}%">
+      <span class="cicadas" style.height="{percent(eggs)}%"></span>
     </span>
     <span class="pile">
       <span class="resident" style.height="{percent(prospect.appetite.resident)}%"></span>
