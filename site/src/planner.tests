@@ -1,4 +1,4 @@
-import test_tabs { BrowserTab, css, open_tab, wait }
+import test_tabs { BrowserTab, css, open_tab, role, wait }
 import ./helpers
 import ./journal { Journal }
 
@@ -143,4 +143,12 @@ test "a column's gold is what really survives, with or without company or a boom
     // Three cicadas are a fifth of a pixel here.
     expect (drawn - F64(own[0].survivors)).abs() < 3.0
   }
+}
+
+test "the arrow keys show a column's tip, which alone says how large its company is" {
+  tab = helpers.open_game(helpers.overlapping_generations()[..2])
+  tab.press_in("12 years in Orchard", "right")
+  wait(1s)
+  expect tab.texts(role(:tooltip))
+    == ["1837: Wrens eat up to 150. Another 1,000 emerge here. Each survivor lays 3.4 eggs."]
 }
