@@ -1,4 +1,4 @@
-import test_tabs { css, open_tab }
+import test_tabs { css, open_tab, role, wait }
 import ./helpers { open_game, overlapping_generations }
 
 with test_tabs
@@ -23,4 +23,22 @@ test "random clicks and keys never break the page" {
   set_time_limit(120s)
   tab = open_game(overlapping_generations()[..each(0, 3)])
   tab.run_random_steps(60)
+}
+
+// The waveform's tips are left out. They repeat each summer's report, which Hear it all shows.
+test "each tip is on a control, and shows when Tab comes to it" {
+  tab = open_game(overlapping_generations())
+  expect tab.count(css("[data-tip]:not(button, input, .track g)")) == 0
+
+  var shown = 0
+  while not tab.is_focused("Save the chorus") {
+    tab.press("tab")
+    tip = tab.attribute(css(":focus"), "data-tip") else continue
+    wait(1s)
+    expect tab.texts(role(:tooltip)) == [tip]
+    shown += 1
+  }
+
+  // That's Let it ride, and the four charts.
+  expect shown == 5
 }

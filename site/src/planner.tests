@@ -152,3 +152,12 @@ test "the arrow keys show a column's tip, which alone says how large its company
   expect tab.texts(role(:tooltip))
     == ["1837: Wrens eat up to 150. Another 1,000 emerge here. Each survivor lays 3.4 eggs."]
 }
+
+test "the pointer shows a column's tip, even if another cycle has taken its term" {
+  tab = open_tab("/")
+  tab.click("Add a cycle in Orchard")
+  term = each(15, 16)
+  tab.hover(css("#plan-orchard .clutch:first-of-type .term:nth-child({term})"))
+  wait(1s)
+  expect tab.has_text(role(:tooltip), "{1803 + term}: Wrens eat up to")
+}
