@@ -103,9 +103,9 @@ test "the plan's return adds up its clutches" {
 test "a wood's room and its tips count what's already buried there" {
   tab = helpers.open_game(helpers.overlapping_generations()[..2])
   expect tab.texts(css("#plan-orchard .room")) == ["Room for 1,500"]
-  expect tab.attribute(css("#plan-orchard .term:nth-child(3)"), "data-tip")
+  expect tab.attribute(css("#plan-orchard .term:nth-child(3) input"), "data-tip")
     == "1827: Wrens eat up to 338. Each survivor lays 1.4 eggs."
-  expect tab.attribute(css("#plan-orchard .term:nth-child(13)"), "data-tip")
+  expect tab.attribute(css("#plan-orchard .term:nth-child(13) input"), "data-tip")
     == "1837: Wrens eat up to 150. Another 1,000 emerge here. Each survivor lays 3.4 eggs."
 }
 

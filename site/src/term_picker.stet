@@ -12,11 +12,12 @@ pub view TermPicker(index: Int, label: Str) {
 
   <div class="picker" role="radiogroup" aria-label="Years underground in {label}">
     for prospect in @prospects {
-      <label class="term" data-tip={tip(prospect, @clutch.wood.birds)}>
+      <label class="term">
         <input
           type="radio"
           name="term-{index}"
           aria-label="{prospect.term.with_noun("year", "years")} in {label}"
+          data-tip={tip(prospect, @clutch.wood.birds)}
           checked={prospect.term == @clutch.term}
           disabled={not game.plan.allows_term(index, prospect.term)}
           on.change={game.set_term(index, prospect.term)}
