@@ -1,4 +1,4 @@
-import test_tabs { css, wait }
+import test_tabs { becomes_true, css, wait }
 import ./dynasty { Clutch }
 import ./helpers { open_game, text_of }
 
@@ -55,4 +55,20 @@ test "a swarm is painted only while it's above ground" {
   expect is_swarm_painted(tab)
   tab.click(css("#bury"))
   expect tab.count(css("canvas")) == 0
+}
+
+// Only a save that was edited by hand has these.
+test "broods with the same wood, year and term are each drawn until they emerge" {
+  twins = [
+    Clutch { wood: :orchard, term: 3, eggs: 50 },
+    Clutch { wood: :orchard, term: 9, eggs: 100 },
+    Clutch { wood: :orchard, term: 9, eggs: 100 },
+    Clutch { wood: :orchard, term: 3, eggs: 50 },
+    Clutch { wood: :orchard, term: 9, eggs: 100 },
+  ]
+  tab = open_game([twins])
+  tab.click("Hear it all")
+  for drawn in [5, 3, 0] {
+    expect becomes_true(5s, () => tab.count(css(".nymphs")) == drawn)
+  }
 }
