@@ -36,7 +36,8 @@ These are proved, for every call that returns. Each says where its proof stops.
 - **Birds eat no more than their appetite, shared among broods by size.** In each wood they eat their
   fill or else everything, and each brood's loss is less than one cicada from its exact share. The
   resident birds want 40% to 160% of what's usual, and there's no boom without a huge summer in the
-  twelve years before. The rest of working out the appetite is only tested.
+  twelve years before. Three years after one, the boom is at least 40% of its excess over twice the
+  usual appetite. The exact rhythm, and how large a boom gets, are only tested.
 - **Survivors plus losses equal the number that emerged,** for each brood and in a summer's totals,
   and neither is negative. A summer has each brood that emerged in its year, hybrids too, just once,
   and the list of summers misses none. Showing them in the report and the ledger is only tested.

@@ -26,6 +26,9 @@ pub fn Flock.appetite(self, year: Int, history: [Emergence]) -> Appetite {
   // There's no boom without a huge summer in the twelve years before.
   claim if has_no_huge_summer(history, year - 12, year, usual) { result.boom == 0 }
 
+  // A huge summer does feed one. Three years on, it's at least 40% of that summer's excess.
+  claim result.boom >= (emerged_in(history, year - 3) - 2 * usual) * 40 / 100
+
   percent = @rhythm_percent(year)
   Appetite {
     resident: @wood.usual_appetite * percent / 100,
@@ -34,9 +37,11 @@ pub fn Flock.appetite(self, year: Int, history: [Emergence]) -> Appetite {
 }
 
 spec fn has_no_huge_summer(history: [Emergence], from: Int, until: Int, usual: Int) -> Bool {
-  every year in from..until {
-    history.sum(it => if it.year == year { it.brood.size } else { 0 }) <= 2 * usual
-  }
+  every year in from..until { emerged_in(history, year) <= 2 * usual }
+}
+
+spec fn emerged_in(history: [Emergence], year: Int) -> Int {
+  history.sum(it => if it.year == year { it.brood.size } else { 0 })
 }
 
 fn Flock.rhythm_percent(self, year: Int) -> Count {
@@ -49,11 +54,14 @@ fn Flock.rhythm_percent(self, year: Int) -> Count {
 
 fn Flock.boom(self, year: Int, history: [Emergence]) -> Count {
   spec is_calm = has_no_huge_summer(history, year - 12, year, @wood.usual_appetite)
+  spec excess = emerged_in(history, year - 3) - 2 * @wood.usual_appetite
   claim if is_calm { result == 0 }
+  claim result >= excess
 
   var boom: Count = 0
   for index, percent in boom_percents {
     invariant if is_calm { boom == 0 }
+    invariant if index >= 3 { boom >= excess }
 
     boom += @glut(year - 1 - index, history) * percent / 100
   }

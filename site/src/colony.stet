@@ -62,7 +62,9 @@ pub fn Colony.next_year(self) -> Colony {
     brood.is_hybrid or result.has_raised(brood) == @has_raised(brood)
   }
 
-  claim is_fair_meal(emerged, @appetite(result.year).total())
+  // They meet this wood's birds as they are in that year.
+  spec hunger = @flock.appetite(@year + 1, @history)
+  claim is_fair_meal(emerged, hunger.resident + hunger.boom)
 
   year = @year + 1
   due = @buried.filter(it => it.due() == year)
