@@ -59,12 +59,15 @@ These are proved, for every call that returns. Each says where its proof stops.
   storing those is only tested.
 - **Only broods of different terms interbreed,** and at least half of a brood's survivors breed true.
   Each of the others leaves one egg, on up to three neighboring terms. Which terms is only tested.
+- **Longer terms lay more.** You get the eggs of all that breed true, in every wood: one each after a
+  year underground, and a fifth more for each further year. The game goes on until 2024, for as long
+  as there's one egg or nymph.
 - A burial can't spend eggs that you don't have, and a wood never holds more than it has room for.
 - Habit takes the term of the brood with the most survivors, cut to the years that are left. How it
   fills the woods is only tested.
 
-The rest is only tested too: how many eggs a summer gives, that forecasts come true, that Take back
-restores a plan, that each of the 252 different games can be won, and all that the page shows.
+The rest is only tested too: that forecasts come true, that Take back restores a plan, that each of
+the 252 different games can be won, how tabs share a game, and all that the page shows.
 site/src/model.tests compares generated games with a plain model of the rules, year by year.
 test/listen.mjs listens to the built page in Chromium. The sound's levels were measured, but nobody
 has yet judged it by ear.

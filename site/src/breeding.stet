@@ -35,6 +35,10 @@ pub fn true_eggs(emergence: Emergence, summer: [Emergence]) -> Count {
   // A brood leaves the player some eggs exactly when some of it survives.
   claim (result > 0) == (emergence.survivors > 0)
 
+  // Those that breed true lay one egg each, and a fifth more for each further year underground.
+  spec parents = emergence.survivors - interbred(emergence, summer)
+  claim result == parents + parents * (emergence.brood.term - 1) / 5
+
   eggs_from(emergence.survivors - interbred(emergence, summer), emergence.brood.term)
 }
 

@@ -33,6 +33,9 @@ pub spec fn Colony.has_raised(self, brood: Brood) -> Bool {
 
 // The eggs that a summer in this wood gave the player to invest.
 pub fn Colony.eggs_laid(self, year: Int) -> Count {
+  spec emerged = @history.filter(it => it.year == year)
+  claim result == emerged.sum(it => breeding.true_eggs(it, emerged))
+
   summer = @summer(year)
   summer.sum(it => breeding.true_eggs(it, summer))
 }
@@ -62,7 +65,10 @@ pub fn Colony.next_year(self) -> Colony {
     brood.is_hybrid or result.has_raised(brood) == @has_raised(brood)
   }
 
-  // They meet this wood's birds as they are in that year.
+  // Each survivor that interbreeds leaves one hybrid.
+  claim result.buried[sleepers.size..] == breeding.hybrids(emerged, result.year)
+
+  // The broods meet this wood's birds as they are in that year.
   spec hunger = @flock.appetite(@year + 1, @history)
   claim is_fair_meal(emerged, hunger.resident + hunger.boom)
 

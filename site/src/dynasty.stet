@@ -32,7 +32,16 @@ pub fn Dynasty.nymphs(self) -> Count { @colonies.sum(it => it.nymphs()) }
 
 pub fn Dynasty.is_extinct(self) -> Bool { @eggs == 0 and @nymphs() == 0 }
 
-pub fn Dynasty.is_over(self) -> Bool { @year == last_year or @is_extinct() }
+pub fn Dynasty.is_over(self) -> Bool {
+  // A game goes on until 2024, for as long as it has one egg or nymph.
+  spec has_nymph = any colony in @colonies {
+    any brood in colony.buried { brood.size > 0 }
+  }
+
+  claim result == (@year == 2024 or (@eggs == 0 and not has_nymph))
+
+  @year == last_year or @is_extinct()
+}
 
 // Whether this clutch was buried in that year. Its brood may have emerged since.
 pub spec fn Dynasty.has_raised(self, clutch: Clutch, laid: Year) -> Bool {
@@ -76,6 +85,9 @@ pub fn Dynasty.pass_year(edit self) {
   claim every clutch: Clutch, laid: Year {
     @has_raised(clutch, laid) == old @has_raised(clutch, laid)
   }
+
+  // The player gets this summer's eggs from every wood, and no others.
+  claim @eggs == @colonies.sum(it => it.eggs_laid(@year))
 
   year = @year + 1
   colonies = @colonies.map(it => it.next_year())
