@@ -62,6 +62,7 @@ These are proved, for every call that returns. Each says where its proof stops.
 - **Longer terms lay more.** You get the eggs of all that breed true, in every wood: one each after a
   year underground, and a fifth more for each further year. The game goes on until 2024, for as long
   as there's one egg or nymph.
+- The year of a win is the first summer that a million survive.
 - A burial can't spend eggs that you don't have, and a wood never holds more than it has room for.
 - Habit takes the term of the brood with the most survivors, cut to the years that are left. How it
   fills the woods is only tested.

@@ -33,6 +33,7 @@ pub fn Journal.replay(self, until: Int = last_year) -> Dynasty {
   }
 
   // Apart from hybrids, there's no brood that the player didn't choose.
+  claim never uses Dynasty.bury except [play_generation]
   claim every clutch: Clutch, laid: Year {
     if result.has_raised(clutch, laid) {
       any clutches in @generations { clutches.has(clutch) }
@@ -58,7 +59,11 @@ fn play_generation(take dynasty: Dynasty, clutches: [Clutch], until: Int) -> Dyn
   claim adds_only(earlier, clutches, result)
   claim if can_bury_all(earlier, clutches) { has_buried_all(result, clutches, earlier.year) }
 
+  // Each clutch is tried just once, so none becomes two broods.
+  claim before Dynasty.bury(_, clutch) { clutch == clutches[Dynasty.bury.calls.size] }
+
   for at, clutch in clutches {
+    invariant Dynasty.bury.calls.size == at
     invariant dynasty.year == earlier.year and adds_only(earlier, clutches, dynasty)
     invariant if can_bury_all(earlier, clutches) {
       has_buried_all(dynasty, clutches[..at], earlier.year)

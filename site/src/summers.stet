@@ -98,6 +98,13 @@ pub fn most_survivors(summers: [Summer]) -> Count { summers.map(it => it.survivo
 
 pub fn year_won(summers: [Summer]) -> Int? {
   claim (result is none) == every summer in summers { summer.survivors() < 1_000_000 }
+  claim if result is some(year) {
+    any i in 0..summers.size {
+      summers[i].year == year
+        and summers[i].survivors() >= 1_000_000
+        and every earlier in summers[..i] { earlier.survivors() < 1_000_000 }
+    }
+  }
 
   summers.first_where(it => it.survivors() >= goal)?.year
 }
