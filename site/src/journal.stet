@@ -21,6 +21,7 @@ pub fn Journal.replay(self, until: Int = last_year) -> Dynasty {
   claim every colony in result.colonies { colony.flock.peak_year == @peak_year }
 
   // The generations are played in order, and none is left unless time has run out.
+  claim never uses Dynasty.pass_year except [play_generation]
   claim before play_generation(_, clutches, _) {
     clutches == @generations[play_generation.calls.size]
   }
@@ -58,6 +59,9 @@ fn play_generation(take dynasty: Dynasty, clutches: [Clutch], until: Int) -> Dyn
   claim result.year > earlier.year or result.is_over() or result.year >= until
   claim adds_only(earlier, clutches, result)
   claim if can_bury_all(earlier, clutches) { has_buried_all(result, clutches, earlier.year) }
+
+  // It stops at the first summer that has eggs.
+  claim before Dynasty.pass_year(passing) { passing.year == earlier.year or passing.eggs == 0 }
 
   // Each clutch is tried just once, so none becomes two broods.
   claim before Dynasty.bury(_, clutch) { clutch == clutches[Dynasty.bury.calls.size] }
