@@ -8,6 +8,17 @@ fortune plays as long silences broken by enormous summers.
 
 It's written in Stet, whose pages are experimental. It has been tried only in Chromium.
 
+## Open questions
+
+- **Should hybrids be buried for a year after 2024?** They are, and never emerge. If only they are
+  left, the verdict is still "Still singing in 2024". The game could end at the last summer instead.
+- **Should Take back have a redo?** It keeps the plan of the last burial that it undid, so pressing
+  it twice loses the later one.
+- **Should a save that can't be read be announced?** A new game starts without a word, and the old
+  text is kept in the browser under `journal.unread`.
+- **Should a game outlast a browser's crash?** A browser that's killed can lose a minute of saves.
+  Stet's `:unsent` storage would keep them, but the saves that people have would need moving.
+
 ## Playing
 
 Divide each generation's eggs among four woods. In each wood's chart, pick a term of 1 to 17 years.
@@ -37,7 +48,7 @@ These are proved, for every call that returns. Each says where its proof stops.
   fill or else everything, and each brood's loss is less than one cicada from its exact share. The
   resident birds want 40% to 160% of what's usual, and there's no boom without a huge summer in the
   twelve years before. Three years after one, the boom is at least 40% of its excess over twice the
-  usual appetite. The exact rhythm, and how large a boom gets, are only tested.
+  usual appetite, rounded down. The exact rhythm, and how large a boom gets, are only tested.
 - **Survivors plus losses equal the number that emerged,** for each brood and in a summer's totals,
   and neither is negative. A summer has each brood that emerged in its year, hybrids too, just once,
   and the list of summers misses none. Showing them in the report and the ledger is only tested.
@@ -60,8 +71,8 @@ These are proved, for every call that returns. Each says where its proof stops.
 - **Only broods of different terms interbreed,** and at least half of a brood's survivors breed true.
   Each of the others leaves one egg, on up to three neighboring terms. Which terms is only tested.
 - **Longer terms lay more.** You get the eggs of all that breed true, in every wood: one each after a
-  year underground, and a fifth more for each further year. The game goes on until 2024, for as long
-  as there's one egg or nymph.
+  year underground, and a fifth more for each further year, rounded down for each brood. The game
+  goes on until 2024, for as long as there's one egg or nymph.
 - The year of a win is the first summer that a million survive.
 - A burial can't spend eggs that you don't have, and a wood never holds more than it has room for.
 - Habit takes the term of the brood with the most survivors, cut to the years that are left. How it
@@ -74,7 +85,8 @@ test/listen.mjs listens to the built page in Chromium. The sound's levels were m
 has yet judged it by ear.
 
 Three things are checked at run time. A save that can't be read gives a new game. In one that was
-edited by hand, a clutch that doesn't fit isn't buried, and a plan that doesn't fit gives way to habit.
+edited by hand, a clutch that doesn't fit isn't buried, and a plan that doesn't fit gives way to
+habit.
 
     stet prove --thorough
     stet test --thorough --scripts
