@@ -8,27 +8,18 @@ fortune plays as long silences broken by enormous summers.
 
 It's written in Stet, whose pages are experimental. It has been tried only in Chromium.
 
-## Open questions
-
-- **Should hybrids be buried for a year after 2024?** They are, and never emerge. If only they are
-  left, the verdict is still "Still singing in 2024". The game could end at the last summer instead.
-- **Should Take back have a redo?** It keeps the plan of the last burial that it undid, so pressing
-  it twice loses the later one.
-- **Should a save that can't be read be announced?** A new game starts without a word, and the old
-  text is kept in the browser under `journal.unread`.
-- **Should a game outlast a browser's crash?** A browser that's killed can lose a minute of saves.
-  Stet's `:unsent` storage would keep them, but the saves that people have would need moving.
-
 ## Playing
 
 Divide each generation's eggs among four woods. In each wood's chart, pick a term of 1 to 17 years.
 The blue and red bars are what the birds will eat, the gold above them survives, and a longer wait
 lays more eggs. Then press **Bury**, and listen.
 
-- **Add a cycle** splits a wood's eggs among up to three terms.
+- **Add a cycle** splits a wood's eggs among up to three terms. While the woods' terms are linked, a
+  wood whose other cycle has the chosen term stays behind, and says why.
+- An egg field shows commas, and ignores any that you type.
 - **Let it ride** plays on by habit: each generation repeats the term of its largest parent brood,
-  which is the one with the most survivors, and fills the woods from the smallest.
-- **Take back** undoes a burial.
+  which is the one with the most survivors, hybrid or not, and fills the woods from the smallest.
+- **Take back** undoes a burial, with any commission and room that followed from it. It has no redo.
 - **Hear it all** plays your centuries again, and **Save the chorus** downloads them as a WAV file.
 - **New game** shifts the birds' rhythms. The game in progress is saved in your browser, and all
   its tabs share it. A summer falls silent if another tab takes it back or turns the sound off, and
@@ -36,6 +27,61 @@ lays more eggs. Then press **Bury**, and listen.
   that tab shows the newer game instead.
 - Each tab has its own half-made plan. The one that you changed last is saved, and is there when you
   open the page again.
+
+## Commissions
+
+Every game has the same ten.
+
+| Year | Wood | Survivors wanted | Bury in |
+|-|-|-:|-|
+| 1820 | Orchard | 150 | 1803 to 1810 |
+| 1850 | Orchard | 300 | 1833 to 1840 |
+| 1854 | Orchard | 600 | 1837 to 1844 |
+| 1891 | Willow Creek | 1,000 | 1874 to 1881 |
+| 1900 | Willow Creek | 3,000 | 1883 to 1890 |
+| 1945 | Willow Creek | 10,000 | 1928 to 1935 |
+| 1952 | Hickory Ridge | 25,000 | 1935 to 1942 |
+| 1993 | Hickory Ridge | 60,000 | 1976 to 1983 |
+| 2001 | Old Forest | 100,000 | 1984 to 1991 |
+| 2024 | Old Forest | 500,000 | 2007 to 2014 |
+
+- **One is met** if that many survive in its wood and year, from broods that you buried for 10 years
+  or more. Those that interbreed count. Hybrids and shorter terms don't, though they share the birds'
+  meal. Otherwise it's **missed**, which costs nothing. A game that ends early misses the rest.
+- **The reward** is new trees. The wood's room grows for good by half its starting room, in time for
+  that summer's eggs. Its birds get no hungrier.
+- One that's still to come is **on course** if it will be met should the present plan be the last
+  thing buried, and otherwise it's **open**. Within 17 years of it, the page shows how many would
+  count. The next two stay in sight while you plan.
+- **A ride stops,** and names the commission, when habit's plan would spoil one that burying nothing
+  would meet. Its first plan is always buried.
+- **While years play,** results and trees follow the year on show, and "on course" goes by the broods
+  that are underground in that year. A commission's year stays on show for at least two seconds, so
+  that its report can be read even if nothing emerged. The saved chorus has no such pause.
+- A game that was saved before there were commissions keeps its history, and gets those that it met.
+
+## The figures
+
+| Wood | Starting room | Each commission adds | Birds | Usual appetite | They peak every |
+|-|-:|-:|-|-:|-:|
+| Orchard | 2,500 | 1,250 | Wrens | 150 | 4 years |
+| Willow Creek | 15,000 | 7,500 | Jays | 5,000 | 6 years |
+| Hickory Ridge | 100,000 | 50,000 | Cuckoos | 40,000 | 9 years |
+| Old Forest | 1,200,000 | 600,000 | Crows | 400,000 | 14 years |
+
+- **Appetites.** The birds eat 160% of what's usual at a peak. That falls in even steps to 40% halfway
+  to the next, and rises again. In the first game, all four kinds peak in 1814.
+- **Booms.** When more than twice the usual appetite emerge in a wood, the excess is a glut. In the
+  twelve years after, 20%, 60%, 100%, 90%, 80%, 70%, 60%, 50%, 40%, 30%, 20% and 10% of it come back
+  as appetite. Booms add up, and are scaled by that year's 40% to 160% too.
+- **Laying.** A survivor lays 1 egg after one year underground, and 0.2 more for each further year,
+  which makes 4.2 after seventeen.
+- **Interbreeding.** If a brood has *own* survivors, and broods of other terms have *others* in that
+  wood and summer, then *own* × *others* ÷ (2 × (*own* + *others*)) of it interbreed. Each leaves one
+  hybrid egg. A quarter of those take a year less than their parents' average term, a quarter a year
+  more, and the rest that average, which is kept between 2 and 16.
+
+Fractions are rounded down.
 
 ## The rules that it keeps
 
@@ -101,7 +147,7 @@ habit.
   generation. Eggs that aren't buried are lost.
 - **Nothing is left to chance.** A forecast holds unless you later bury more in that wood.
 - **The game ends in 2024,** or when the last brood is eaten. You can't choose a term that runs past
-  the end.
+  the end, though hybrids may be due after it.
 - **The birds make no sound,** since only broods above ground are heard.
 
 ## The code
