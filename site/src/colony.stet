@@ -2,6 +2,7 @@
 import ./birds { Appetite, Flock }
 import ./breeding
 import ./broods { Brood, Emergence, Term, Year, first_year, last_year }
+import ./commissions { Commission }
 import ./feast { Count }
 
 pub type Colony {
@@ -14,13 +15,23 @@ pub type Colony {
   claim every brood in @buried { brood.laid <= @year < brood.laid + brood.term }
   claim every emergence in @history { emergence.year <= @year }
   // The roots never hold more nymphs than they can feed.
-  claim @buried.sum(it => it.size) <= @flock.wood.room
+  claim @buried.sum(it => it.size) <= @room()
 
 pub fn Colony.new(flock: Flock) -> Colony { Colony { flock } }
 
 pub fn Colony.nymphs(self) -> Count { @buried.sum(it => it.size) }
 
-pub fn Colony.free_room(self) -> Count { @flock.wood.room - @nymphs() }
+pub fn Colony.has_met(self, commission: Commission) -> Bool {
+  commission.wood == @flock.wood and commission.count_in(@history) >= commission.wanted
+}
+
+// Room is worked out from the history, so there's no reward to pay twice or to take back.
+pub fn Colony.room(self) -> Count {
+  wood = @flock.wood
+  wood.starting_room + commissions.reward(wood) * Commission.all.count(it => @has_met(it))
+}
+
+pub fn Colony.free_room(self) -> Count { @room() - @nymphs() }
 
 pub fn Colony.appetite(self, year: Int) -> Appetite { @flock.appetite(year, @history) }
 

@@ -78,7 +78,7 @@ test "a save that can't be read gives a new game" {
   expect tab.is_enabled("Bury 400 eggs")
 }
 
-// These figures come from a separate model of the rules.
+// These figures come from the model in model.tests.
 test "ten well-timed generations win the first game" {
   set_time_limit(120s)
   tab = open_game([])
@@ -89,8 +89,8 @@ test "ten well-timed generations win the first game" {
   }
 
   expect tab.is_visible("You did it: a million survived the summer of 1961.")
-  expect text_of(tab, "#record") == "1,122,485"
-  expect tab.is_visible("Every wood is full, so there's no room for the other 2,723,446.")
+  expect text_of(tab, "#record") == "1,128,600"
+  expect tab.is_visible("Every wood is full, so there's no room for the other 2,744,210.")
 
   // The last term is cut to the seven years that are left.
   for _ in 0..4 { bury_and_skip(tab) }

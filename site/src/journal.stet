@@ -124,7 +124,8 @@ pub spec fn eggs_for(wood: Wood, clutches: [Clutch]) -> Int {
 }
 
 pub spec fn room_in(dynasty: Dynasty, wood: Wood) -> Int {
-  wood.room - dynasty.colonies[Int(wood)].buried.sum(it => it.size)
+  colony = dynasty.colonies[Int(wood)]
+  colony.room() - colony.buried.sum(it => it.size)
 }
 
 fn wait_for_eggs(edit dynasty: Dynasty, until: Int) {

@@ -31,7 +31,11 @@ test "a journal can't spend eggs that it never had" {
 fn after_filling_woods(before: Dynasty, term: Term) -> Dynasty {
   var dynasty = before
   for wood in Wood.all {
-    _ = dynasty.bury(Clutch { wood, term, eggs: min(dynasty.eggs, wood.room) })
+    _ = dynasty.bury(Clutch {
+      wood,
+      term,
+      eggs: min(dynasty.eggs, dynasty.colony(wood).free_room()),
+    })
   }
 
   for _ in 0..term {

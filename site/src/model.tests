@@ -1,12 +1,14 @@
 // A slow, plain model of the whole game. It shares no function or number with the real rules, so
 // that one slip can't change both.
 import ./broods { Term }
+import ./commissions { Commission }
 import ./dynasty { Clutch, Dynasty }
+import ./helpers
 import ./journal { Journal }
 import ./summers
 import ./woods { Wood }
 
-const rooms: List<Int> = [2_500, 15_000, 100_000, 1_200_000]
+const starting_rooms: List<Int> = [2_500, 15_000, 100_000, 1_200_000]
 const usual_appetites: List<Int> = [150, 5_000, 40_000, 400_000]
 
 // Each wood's birds as a percentage of the usual, year by year from a peak.
@@ -15,6 +17,20 @@ const rhythms: List<List<Int>> = [
   [160, 120, 80, 40, 80, 120],
   [160, 130, 100, 70, 40, 40, 70, 100, 130],
   [160, 143, 126, 109, 92, 75, 58, 40, 58, 75, 92, 109, 126, 143],
+]
+
+// Each commission's year, wood and survivors wanted.
+const orders: List<(Int, Int, Int)> = [
+  (1820, 0, 150),
+  (1850, 0, 300),
+  (1854, 0, 600),
+  (1891, 1, 1_000),
+  (1900, 1, 3_000),
+  (1945, 1, 10_000),
+  (1952, 2, 25_000),
+  (1993, 2, 60_000),
+  (2001, 3, 100_000),
+  (2024, 3, 500_000),
 ]
 
 // A brood. Its last two figures are 0 until it has emerged.
@@ -34,10 +50,12 @@ data Model {
   eggs: Int = 400,
   below: List<Row> = [],
   emerged: List<Row> = [],
+  rooms: List<Int> = starting_rooms,
+  years_met: List<Int> = [],
 }
 
 fn Model.room(self, wood: Int) -> Int {
-  rooms[wood] - @below.filter(it => it.wood == wood).sum(it => it.size)
+  @rooms[wood] - @below.filter(it => it.wood == wood).sum(it => it.size)
 }
 
 fn Model.is_over(self) -> Bool { @year == 2024 or (@eggs == 0 and @below.is_empty()) }
@@ -98,6 +116,15 @@ fn Model.pass_year(edit self) {
   @year += 1
   @eggs = 0
   for wood in 0..4 { @pass_summer(wood) }
+  for (year, wood, wanted) in orders {
+    if year != @year { continue }
+    summer = @emerged.filter(it => it.wood == wood and it.laid + it.term == year)
+    if summer.filter(it => it.term > 9 and not it.is_hybrid).sum(it => it.size - it.eaten)
+        >= wanted {
+      @years_met.push(year)
+      @rooms[wood] += starting_rooms[wood] / 2
+    }
+  }
 }
 
 fn row_of(wood: Wood, brood: broods.Brood) -> Row {
@@ -114,6 +141,9 @@ fn expect_agreement(real: Dynasty, model: Model) {
   expect real.year == model.year and real.eggs == model.eggs and real.is_over() == model.is_over()
   below = Wood.all.flat_map(wood => real.colony(wood).buried.map(it => row_of(wood, it)))
   expect below == model.below.sorted_by(it => it.wood)
+  expect real.colonies.map(it => Int(it.room())) == model.rooms
+  met = Commission.all.filter(it => real.colony(it.wood).has_met(it))
+  expect met.map(it => Int(it.year)) == model.years_met
 
   var emerged = List<Row>()
   for summer in summers.all_summers(real) {
@@ -182,4 +212,26 @@ test "a game with hybrids in every wood agrees with the model, up to 2024" {
   for wood in 0..4 {
     expect end.emerged.any(it => it.wood == wood and it.is_hybrid)
   }
+}
+
+test "the model gives the figures that the page's tests expect of the opening" {
+  won = play_both(1814, opening(10))
+  summer = won.emerged.filter(it => it.laid + it.term == 1961)
+  expect summer.sum(it => it.size - it.eaten) == 1_128_600
+  expect won.eggs - won.rooms.sum() == 2_744_210
+}
+
+test "the game that meets all ten commissions agrees with the model, year by year" {
+  journal = Journal { generations: helpers.perfect_game() }
+  var model = Model { peak_year: 1814 }
+  for clutches in journal.generations {
+    for clutch in clutches { model.bury(Int(clutch.wood), clutch.term, clutch.eggs) }
+    loop {
+      model.pass_year()
+      expect_agreement(journal.replay(until: model.year), model)
+      if model.eggs > 0 { break }
+    }
+  }
+
+  expect model.years_met.size == 10
 }

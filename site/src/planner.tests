@@ -102,7 +102,7 @@ test "the plan's return adds up its clutches" {
 
 test "a wood's room and its tips count what's already buried there" {
   tab = helpers.open_game(helpers.overlapping_generations()[..2])
-  expect tab.texts(css("#plan-orchard .room")) == ["Room for 1,500"]
+  expect tab.texts(css("#plan-orchard .room")) == ["Room for 2,750"]
   expect tab.attribute(css("#plan-orchard .term:nth-child(3) input"), "data-tip")
     == "1827: Wrens eat up to 338. Each survivor lays 1.4 eggs."
   expect tab.attribute(css("#plan-orchard .term:nth-child(13) input"), "data-tip")

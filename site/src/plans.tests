@@ -3,7 +3,7 @@ import ./journal { Journal }
 
 fn eggs_in(plan: Plan) -> List<Int> { plan.clutches.map(it => Int(it.eggs)) }
 
-// It's 1833, and there are 4,345 eggs.
+// It's 1833, and there are 4,345 eggs. The commission of 1820 has given the Orchard room for 3,750.
 fn third_generation() -> Dynasty {
   first = Clutch { wood: :orchard, term: 17, eggs: 400 }
   second = Clutch { wood: :orchard, term: 13, eggs: 1428 }
@@ -12,7 +12,7 @@ fn third_generation() -> Dynasty {
 
 test "by habit, eggs take their parents' term and overflow into the next wood" {
   plan = Plan.by_habit(third_generation())
-  expect eggs_in(plan) == [2500, 1845, 0, 0]
+  expect eggs_in(plan) == [3750, 595, 0, 0]
   expect plan.clutches.all(it => it.term == 13)
 }
 
@@ -39,19 +39,19 @@ test "by habit, eggs take the term of the brood with the most survivors" {
 
 test "a clutch takes spare eggs before it takes another's" {
   var plan = Plan.by_habit(third_generation())
-  plan.set_eggs(0, 2000)
+  plan.set_eggs(0, 3250)
   expect plan.spare() == 500
   plan.set_eggs(2, 651)
-  expect eggs_in(plan) == [2000, 1694, 651, 0]
+  expect eggs_in(plan) == [3250, 444, 651, 0]
 }
 
 test "in a full wood, one cycle grows at the expense of another" {
   var plan = Plan.by_habit(third_generation())
   plan.split(:orchard)
   plan.set_eggs(4, 2000)
-  expect eggs_in(plan) == [500, 1845, 0, 0, 2000]
+  expect eggs_in(plan) == [1750, 595, 0, 0, 2000]
   plan.merge(4)
-  expect eggs_in(plan) == [2500, 1845, 0, 0]
+  expect eggs_in(plan) == [3750, 595, 0, 0]
 }
 
 type Step = eggs(u8, i16) | term(u8, Term) | together(Term) | split(Wood) | merge | fill(u8) | bury

@@ -69,7 +69,9 @@ test "broods that emerge together make a chord of their own notes" {
 }
 
 test "the largest summer doesn't clip, and has no click at either end" {
-  recording = sound_of(Wood.all.map(wood => swarm(wood, 17, 0, u32(wood.room))))
+  // These are the rooms with every commission met.
+  rooms: List<u32> = [6_250, 37_500, 200_000, 2_400_000]
+  recording = sound_of(Wood.all.map(wood => swarm(wood, 17, 0, rooms[Int(wood)])))
   for samples in [recording.left, recording.right] {
     expect samples.all(it => it.abs() < 0.95)
     expect samples[0] == 0.0 and samples[samples.size - 1].abs() < 0.001
