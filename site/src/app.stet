@@ -1,5 +1,6 @@
 import widgets/dialog
 import widgets/tooltips
+import ./board { AllCommissions, NextCommissions }
 import ./chronicle { Chronicle }
 import ./controls { Controls }
 import ./game
@@ -26,8 +27,12 @@ view Page() {
     } else {
       <Milestone/>
       <Controls/>
-      <Planner/>
+      <div>
+        <NextCommissions/>
+        <Planner/>
+      </div>
     }
+    <AllCommissions/>
     <Ledger/>
     <tooltips.Tooltips/>
     <dialog.ConfirmDialog/>

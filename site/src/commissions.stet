@@ -1,5 +1,5 @@
 // The ten commissions that every game has. Each wants so many survivors, in one wood and year.
-import ./broods { Emergence, Term, Year }
+import ./broods { Emergence, Term, Year, longest_term }
 import ./feast { Count }
 import ./woods { Wood }
 
@@ -18,6 +18,10 @@ pub table Commission | year: Year | wood: Wood | wanted: Count {
   ninth              | 2001       | :forest    | 100_000
   tenth              | 2024       | :forest    | 500_000
 }
+
+pub fn Commission.first_year_to_bury(self) -> Int { @year - longest_term }
+
+pub fn Commission.last_year_to_bury(self) -> Int { @year - shortest_counting_term }
 
 // How many survivors count, out of all that have emerged in the commission's wood.
 pub fn Commission.count_in(self, history: [Emergence]) -> Count {

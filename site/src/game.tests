@@ -1,12 +1,7 @@
-import test_tabs { BrowserTab, becomes_true, css, wait }
-import ./helpers { open_game, overlapping_generations, text_of }
+import test_tabs { becomes_true, css, wait }
+import ./helpers { bury_and_skip, open_game, overlapping_generations, text_of }
 
 with test_tabs
-
-fn bury_and_skip(tab: BrowserTab) {
-  tab.click(css("#bury"))
-  tab.click("Skip")
-}
 
 test "a fatal burial ends the game, and taking it back restores its plan" {
   tab = open_game([])

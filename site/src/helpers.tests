@@ -20,6 +20,13 @@ pub QuietSpeaker is Speaker {
 
 pub fn text_of(tab: BrowserTab, selector: Str) -> Text { tab.texts(css(selector)).join(" | ") }
 
+pub fn standings_in(tab: BrowserTab) -> List<Text> { tab.texts(css(".commissions .standing")) }
+
+pub fn bury_and_skip(tab: BrowserTab) {
+  tab.click(css("#bury"))
+  tab.click("Skip")
+}
+
 pub fn saved_text(generations: List<List<Clutch>>) -> Text { json.encode(Journal { generations }) }
 
 pub fn saved_in(tab: BrowserTab) -> Journal {

@@ -10,7 +10,7 @@ test "a new game has nothing to read or hear" {
 
 test "the ledger accounts for every brood, from the latest" {
   tab = open_game(overlapping_generations())
-  expect tab.texts(css("tbody tr")) == [
+  expect tab.texts(css(".ledger tbody tr")) == [
     "1837 Orchard 1820 17 years 1,000 100 900 3,150",
     "1837 Orchard 1824 13 years 500 50 450 1,020",
     "1824 Orchard 1820 4 years 428 96 332 531",
@@ -22,7 +22,7 @@ test "the ledger accounts for every brood, from the latest" {
 
 test "the ledger and the report count all four woods" {
   tab = open_game([helpers.clutch_in_each_wood()])
-  expect tab.texts(css("tbody tr")) == [
+  expect tab.texts(css(".ledger tbody tr")) == [
     "1820 Orchard 1803 17 years 130 60 70 294",
     "1820 Willow Creek 1803 17 years 110 110 0 0",
     "1820 Hickory Ridge 1803 17 years 90 90 0 0",
@@ -33,7 +33,7 @@ test "the ledger and the report count all four woods" {
 
 test "hybrids are in the ledger too" {
   tab = open_game(helpers.generations_to_hybrids())
-  expect tab.texts(css("tbody tr"))[..4] == [
+  expect tab.texts(css(".ledger tbody tr"))[..4] == [
     "1853 Orchard 1837 16 years, hybrid 75 75 0 0",
     "1852 Orchard 1837 15 years, hybrid 150 60 90 342",
     "1851 Orchard 1837 14 years, hybrid 75 75 0 0",

@@ -6,6 +6,7 @@ import ./broods { first_year }
 import ./game
 import ./score
 import ./speaker { Speaker }
+import ./standings
 import ./summers { Summer }
 import ./synth { Recording }
 
@@ -29,6 +30,9 @@ pub live shown = if @playing_year is some(year) {
 
 pub live summer = summers.summer_of(@shown, @shown.year)
 pub live summers_so_far = summers.all_summers(@shown)
+
+// The plan is for the game's own year, so it's left out while earlier ones are being played.
+pub live commissions = standings.all(@shown, if @is_playing { [] } else { game.plan.to_bury() })
 
 pub fn bury() {
   if @is_playing { return }

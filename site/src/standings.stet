@@ -1,5 +1,4 @@
 // How each commission stands: its result if it has had its year, and otherwise its forecast.
-import ./broods { longest_term }
 import ./commissions { Commission }
 import ./dynasty { Clutch, Dynasty }
 import ./feast { Count }
@@ -27,7 +26,7 @@ pub fn standing(dynasty: Dynasty, planned: [Clutch], commission: Commission) -> 
   }
 
   if dynasty.is_over() { return Standing { commission, status: :missed, count: none } }
-  if commission.year > dynasty.year + longest_term {
+  if dynasty.year < commission.first_year_to_bury() {
     return Standing { commission, status: :open, count: none }
   }
 
