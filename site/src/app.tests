@@ -7,6 +7,7 @@ test "the rules open and close" {
   tab = open_tab("/")
   tab.click("Rules")
   expect tab.is_visible("Advice to a young investor")
+  expect tab.has_text(css(".rules"), "from broods that you buried for 10 years or more")
   tab.click("Back to the woods")
   expect not tab.is_visible("Advice to a young investor")
 }

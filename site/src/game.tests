@@ -109,3 +109,17 @@ test "a generation may bury nothing while older broods are underground" {
   bury_and_skip(tab)
   expect tab.is_visible("You have 3,570 eggs to invest")
 }
+
+test "the verdict says how many commissions were met" {
+  tab = open_game(helpers.perfect_game())
+  expect tab.is_visible("A million voices, first heard in 1933")
+  expect text_of(tab, "#tally") == "You met 10 of 10 commissions."
+  expect tab.has_text(css("#report"), "1,367,690 survived.")
+  expect tab.has_text(css(".result"), "Old Forest commission: met with 1,160,000 of 500,000.")
+}
+
+test "a game that ends early has missed the rest of its commissions" {
+  tab = open_game(helpers.burials(["O 400/17", "F 1,428/3"]))
+  expect text_of(tab, "#tally") == "You met 1 of 10 commissions."
+  expect helpers.standings_in(tab) == ["Met with 340"] + List<Text>.filled(9, "Missed")
+}

@@ -43,6 +43,18 @@ view Rules() {
       "leave one egg each, which they bury themselves, on terms around their own average."
     </p>
     <p>
+      <b>"Commissions plant trees. "</b>
+      "Each of the ten wants so many survivors in one wood and year, from broods that you buried for "
+      "10 years or more. Those that interbreed count, but hybrids and shorter terms don't. Meet one, "
+      "and that wood's room grows for good by half its starting room, with no more birds. Missing one "
+      "costs nothing."
+    </p>
+    <p>
+      <b>"Stay on course. "</b>
+      "A commission that's on course will be met if you bury this plan and nothing more in its wood. "
+      "A later brood can spoil it by feeding a boom, so Let it ride stops before habit would do that."
+    </p>
+    <p>
       <b>"Listen. "</b>
       "Only broods above ground are heard. Bigger broods are louder, longer terms sing deeper, and "
       "hybrids are out of tune."

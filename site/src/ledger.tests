@@ -28,7 +28,10 @@ test "the ledger and the report count all four woods" {
     "1820 Hickory Ridge 1803 17 years 90 90 0 0",
     "1820 Old Forest 1803 17 years 70 70 0 0",
   ]
-  expect text_of(tab, "#report") == "A whisper: 400 emerged, 330 eaten, 70 survived."
+  expect tab.texts(css("#report span")) == [
+    "A whisper: 400 emerged, 330 eaten, 70 survived.",
+    "Orchard commission: missed with 70 of 150.",
+  ]
 }
 
 test "hybrids are in the ledger too" {

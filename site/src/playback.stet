@@ -3,6 +3,7 @@
 import storage
 import worker
 import ./broods { first_year }
+import ./commissions { Commission }
 import ./game
 import ./score
 import ./speaker { Speaker }
@@ -88,8 +89,14 @@ fn play_year(year: Int) {
     @sounding = coming
   }
 
-  await sleep(Duration.from_ms((1000.0 * score.seconds(@summer)).round().to_int_clamped(0)))
+  await sleep(time_on_show(@summer))
   hush()
+}
+
+// A silent year would pass too soon for a commission's result to be read.
+fn time_on_show(shown_summer: Summer) -> Duration {
+  sung = Duration.from_ms((1000.0 * score.seconds(shown_summer)).round().to_int_clamped(0))
+  if Commission.all.any(it => it.year == shown_summer.year) { max(sung, 2s) } else { sung }
 }
 
 fn may_be_heard(recorded: Summer) -> Bool { @has_sound and recorded == @summer }

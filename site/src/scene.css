@@ -20,7 +20,8 @@
 
 p { position: absolute; left: 0.9rem; margin: 0; color: #fff6e4 }
 #report { top: 3.7rem; font-size: 0.875rem }
-#report span { display: block; padding: 0.1rem 0.55rem; border-radius: 6px; background: #1a1226d0 }
+#report span { display: block; width: fit-content; margin-bottom: 2px; padding: 0.1rem 0.55rem; border-radius: 6px; background: #1a1226d0 }
+.result { font-weight: 600 }
 #year { top: 0.4rem; text-shadow: 0 0 8px #1a1226, 0 0 3px #1a1226; font: clamp(1.8rem, 4vw, 3rem) / 1.05 var(--font-heading); font-variant-numeric: lining-nums tabular-nums }
 button { position: absolute; top: 0.7rem; right: 0.7rem; background: #14120fcc }
 

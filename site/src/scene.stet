@@ -1,9 +1,12 @@
 // The four woods side by side, in the year that's being shown.
 import icons { Icon }
+import ./board
 import ./broods { first_year }
+import ./commissions
 import ./playback
 import ./plot { Plot }
 import ./score
+import ./standings { Standing }
 import ./summers { Summer }
 import ./swarms { Swarms }
 import ./woods { Wood }
@@ -23,6 +26,9 @@ pub view Scene() {
     <p id="year">"{playback.shown.year}"</p>
     <p id="report" role="status">
       if report(playback.summer) is some(text) { <span>{text}</span> }
+      for standing in playback.commissions.filter(it => it.commission.year == playback.shown.year) {
+        <span class="result">{result_of(standing)}</span>
+      }
     </p>
     // This is kept away from the other buttons, so that a late click on it does no harm.
     if playback.is_playing {
@@ -41,4 +47,15 @@ fn report(summer: Summer) -> Text? {
   "{summers.describe(summer.survivors())}: {summer.emerged().with_commas()} emerged, "
     + "{summer.eaten().with_commas()} eaten, {summer.survivors().with_commas()} survived."
     + (if interbred > 0 { " {interbred.with_commas()} interbred." } else { "" })
+}
+
+fn result_of(standing: Standing) -> Text {
+  commission = standing.commission
+  "{commission.wood.title} commission: "
+    + "{board.describe(standing).lower_ascii()} of {commission.wanted.with_commas()}."
+    + if standing.status == :met {
+      " New trees make room for {commissions.reward(commission.wood).with_commas()} more."
+    } else {
+      ""
+    }
 }

@@ -14,7 +14,33 @@ test "a brood is drawn in its own wood, climbing until it emerges" {
   expect tab.attribute(css(".nymphs"), "style") == "translate: 0px 210px;"
   wait(1s)
   expect tab.count(css(".nymphs")) == 0
-  expect text_of(tab, "#report") == "A whisper: 400 emerged, 60 eaten, 340 survived."
+  expect tab.texts(css("#report span")) == [
+    "A whisper: 400 emerged, 60 eaten, 340 survived.",
+    "Orchard commission: met with 340 of 150. New trees make room for 1,250 more.",
+  ]
+}
+
+test "a silent year reports its missed commission, for long enough to be read" {
+  tab = open_game(helpers.burials(["O 400/17", "O 1,428/17"]))
+  tab.type("Share of the eggs for Orchard", "900")
+  tab.type("Share of the eggs for Willow Creek", "0")
+  tab.click("Bury 900 eggs")
+  wait(1900ms)
+  expect text_of(tab, "#year") == "1849" and text_of(tab, "#report") == ""
+  for pause in [100ms, 1900ms] {
+    wait(pause)
+    expect text_of(tab, "#year") == "1850"
+    expect text_of(tab, "#report") == "Orchard commission: missed with 0 of 300."
+  }
+
+  wait(100ms)
+  expect text_of(tab, "#year") == "1851" and text_of(tab, "#report") == ""
+}
+
+test "the report counts just the survivors that count for its commission" {
+  tab = open_game(helpers.burials(["O 400/17", "O 1,428/8", "O 1,000/13", "O 2,000/9"]))
+  expect tab.has_text(css("#report"), "1,312 survived.")
+  expect text_of(tab, ".result") == "Orchard commission: missed with 0 of 300."
 }
 
 test "the sky has more birds at their peak, and more again in a boom" {

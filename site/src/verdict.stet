@@ -21,6 +21,7 @@ pub view Verdict() {
   live most = summers.most_survivors(playback.summers_so_far).with_noun("survivor", "survivors")
   live count = playback.summers_so_far.size.with_noun("summer", "summers")
   live years = (game.dynasty.year - first_year).with_noun("year", "years")
+  live met = playback.commissions.count(it => it.status == :met)
 
   <section class="verdict">
     if summers.year_won(playback.summers_so_far) is some(year) {
@@ -36,6 +37,7 @@ pub view Verdict() {
       <p>"To grow, take each bigger wood in a year when its birds are few."</p>
     }
     <p id="totals">"Your dynasty sang for {@count} in {@years}, and its best had {@most}."</p>
+    <p id="tally">"You met {@met} of {playback.commissions.size} commissions."</p>
     <div class="row">
       <button class="primary" on.click={playback.listen_from_start()}>
         "Hear the whole dynasty"
