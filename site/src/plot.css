@@ -4,6 +4,7 @@ svg { position: relative; width: 100%; height: 100%; min-height: 0; overflow: vi
 .plot-creek { --leaf: #5f9168 }
 .plot-ridge { --leaf: #4e7d4a }
 .plot-forest { --leaf: #35695a }
+.grove { --leaf: #c4dc6e }
 .leaves-0 { fill: color-mix(in oklab, var(--leaf) 38%, #0b1519) }
 .leaves-1 { fill: color-mix(in oklab, var(--leaf) 66%, #0b1519) }
 .leaves-2 { fill: var(--leaf) }

@@ -1,13 +1,16 @@
 // One wood in cross-section: its birds, its trees, and the broods among its roots.
 import ./broods { Brood }
+import ./commissions { Commission }
 import ./game
 import ./playback
-import ./scenery { ground, height, width }
+import ./scenery { Stand, ground, height, width }
 import ./woods { Wood }
 
 pub view Plot(wood: Wood) {
   live colony = playback.shown.colony(wood)
   live appetite = @colony.appetite(@colony.year)
+  live met = Commission.all.filter(it => @colony.has_met(it))
+  live groves = if @met.is_empty() { "" } else { " and {@met.size.with_noun("new grove", "new groves")}" }
 
   <svg
     id="plot-{wood.name}"
@@ -15,10 +18,11 @@ pub view Plot(wood: Wood) {
     viewBox="0 0 {width} {height}"
     preserveAspectRatio="xMidYMax slice"
     role="img"
-    aria-label="{wood.title}, with {@colony.nymphs().with_commas()} underground"
+    aria-label="{wood.title}, with {@colony.nymphs().with_commas()} underground{@groves}"
   >
     <g class="wildlife">
-      <Trees wood={wood}/>
+      <OldTrees wood={wood}/>
+      for commission in @met { <Grove commission={commission}/> }
       for number in 0..scenery.birds_for(@appetite.resident, wood) {
         <Bird wood={wood} number={2 * number} is_boom={false}/>
       }
@@ -53,15 +57,25 @@ view PlannedBroods(wood: Wood) {
   }
 }
 
-view Trees(wood: Wood) {
+view OldTrees(wood: Wood) {
   live stand = scenery.stand(wood)
 
   <g>
-    <path class="roots" d={@stand.roots}/>
-    <path class="trunks" d={@stand.trunks}/>
-    for layer, leaves in @stand.leaves key layer { <path class="leaves-{layer}" d={leaves}/> }
+    <Trees stand={@stand}/>
     if wood == :creek { <path class="water" d="M168 {ground - 1.0}q26 22 52 0z"/> }
   </g>
+}
+
+view Grove(commission: Commission) {
+  live stand = scenery.grove(commission)
+
+  <g class="grove"><Trees stand={@stand}/></g>
+}
+
+view Trees(stand: Stand) {
+  <path class="roots" d={stand.roots}/>
+  <path class="trunks" d={stand.trunks}/>
+  for layer, leaves in stand.leaves key layer { <path class="leaves-{layer}" d={leaves}/> }
 }
 
 view Bird(wood: Wood, number: Int, is_boom: Bool) {

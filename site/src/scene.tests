@@ -1,6 +1,7 @@
 import test_tabs { becomes_true, css, wait }
 import ./dynasty { Clutch }
 import ./helpers { open_game, text_of }
+import ./woods { Wood }
 
 with test_tabs
 
@@ -97,4 +98,27 @@ test "broods with the same wood, year and term are each drawn until they emerge"
   for drawn in [5, 3, 0] {
     expect becomes_true(5s, () => tab.count(css(".nymphs")) == drawn)
   }
+}
+
+fn groves(tab: test_tabs.BrowserTab) -> List<Int> {
+  Wood.all.map(wood => Int(tab.count(css("#plot-{wood.name} .grove"))))
+}
+
+test "each commission that's met has new trees in its own wood" {
+  expect groves(open_game(helpers.burials(["O 209/17"]))) == [0, 0, 0, 0]
+  expect groves(open_game(helpers.perfect_game())) == [3, 3, 2, 2]
+}
+
+test "new trees follow the year on show, and go when their burial is taken back" {
+  tab = open_game([])
+  tab.click("Bury 400 eggs")
+  wait(2500ms)
+  expect text_of(tab, "#year") == "1819" and groves(tab) == [0, 0, 0, 0]
+  wait(100ms)
+  expect text_of(tab, "#year") == "1820" and groves(tab) == [1, 0, 0, 0]
+  expect tab.attribute(css("#plot-orchard"), "aria-label")
+    == "Orchard, with 0 underground and 1 new grove"
+  tab.click("Skip")
+  tab.click("Take back")
+  expect groves(tab) == [0, 0, 0, 0]
 }

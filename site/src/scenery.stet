@@ -3,6 +3,7 @@
 import math { tau }
 import random { Rng }
 import ./broods { Brood, longest_term }
+import ./commissions { Commission }
 import ./woods { Wood }
 
 pub const width = 300.0
@@ -22,6 +23,20 @@ table trees(wood: Wood) -> List<(F64, F64, F64)> {
   :forest  => [(108.0, 112.0, 40.0), (196.0, 116.0, 42.0), (54.0, 132.0, 42.0), (250.0, 138.0, 44.0), (150.0, 152.0, 54.0)]
 }
 
+// A commission's new trees stand in the gaps between the old ones.
+table new_trees(commission: Commission) -> List<(F64, F64, F64)> {
+  :first   => [(130.0, 36.0, 15.0), (189.0, 38.0, 16.0)]
+  :second  => [(72.0, 37.0, 15.0), (246.0, 35.0, 15.0)]
+  :third   => [(18.0, 34.0, 14.0), (288.0, 30.0, 12.0)]
+  :fourth  => [(104.0, 50.0, 17.0), (272.0, 46.0, 17.0)]
+  :fifth   => [(26.0, 48.0, 17.0), (224.0, 42.0, 14.0)]
+  :sixth   => [(72.0, 38.0, 14.0), (138.0, 40.0, 15.0)]
+  :seventh => [(121.0, 62.0, 18.0), (177.0, 58.0, 17.0)]
+  :eighth  => [(66.0, 56.0, 17.0), (232.0, 60.0, 18.0)]
+  :ninth   => [(80.0, 68.0, 22.0), (173.0, 72.0, 22.0)]
+  :tenth   => [(128.0, 64.0, 20.0), (224.0, 70.0, 22.0)]
+}
+
 fn point(x: F64, y: F64) -> Text { "{x.to_fixed(1)} {y.to_fixed(1)}" }
 
 fn ellipse(x: F64, y: F64, across: F64, down: F64) -> Text {
@@ -35,9 +50,15 @@ fn scatter(edit rng: Rng) -> (F64, F64) {
   (radius * angle.cos(), radius * angle.sin())
 }
 
-pub fn stand(wood: Wood) -> Stand {
-  var grown = Stand {}, rng = random.new(Int(wood))
-  for (x, tall, spread) in trees(wood) {
+pub fn stand(wood: Wood) -> Stand { grow(trees(wood), wood, Int(wood)) }
+
+pub fn grove(commission: Commission) -> Stand {
+  grow(new_trees(commission), commission.wood, commission.year)
+}
+
+fn grow(places: [(F64, F64, F64)], wood: Wood, seed: Int) -> Stand {
+  var grown = Stand {}, rng = random.new(seed)
+  for (x, tall, spread) in places {
     tree = Tree { x, height: tall, spread }
     grown.trunks += trunk(tree)
     grown.roots += roots(tree, edit rng)
