@@ -2,10 +2,13 @@
 import browser
 import icons { Icon }
 import worker
+import ./board
 import ./broods { first_year, last_year }
+import ./commissions { Commission }
 import ./game
 import ./playback
 import ./score
+import ./standings { Standing }
 import ./summers { Summer }
 import ./wav
 
@@ -25,23 +28,40 @@ pub view Chronicle() {
       <Icon name={icons.play}/>"Hear it all"
     </button>
     <div class="track">
+      <ol aria-label="Commissions on the timeline">
+        for standing in playback.commissions { <Pin standing={standing}/> }
+      </ol>
       <svg
-        viewBox="{first_year - margin} -26 {span} 52"
+        viewBox="{first_year - margin} -29 {span} 58"
         preserveAspectRatio="none"
         role="img"
         aria-label="{playback.summers_so_far.size.with_noun("summer", "summers")} so far"
       >
+        for commission in Commission.all { <path class="stem" d="M{commission.year} -29V0"/> }
         <path class="future" d="M{@now} 0H{last_year}"/>
         <path class="past" d="M{first_year} 0H{@now}"/>
         for summer in playback.summers_so_far { <Burst summer={summer}/> }
         for index, brood in @buried key index { <path class="due" d="M{brood.due()} 0h0"/> }
-        <path class="now" d="M{@now} -26V26"/>
+        <path class="now" d="M{@now} -29V29"/>
       </svg>
       for year in [first_year, 1850, 1900, 1950, last_year] {
-        <span style.left="{100.0 * F64(year - first_year + margin) / F64(span)}%">"{year}"</span>
+        <span style.left="{percent_along(year)}%">"{year}"</span>
       }
     </div>
   </section>
+}
+
+fn percent_along(year: Int) -> F64 { 100.0 * F64(year - first_year + margin) / F64(span) }
+
+view Pin(standing: Standing) {
+  commission = standing.commission
+
+  <li
+    aria-label="{commission.year} {commission.wood.title}: {standing.status.title}"
+    style.left="{percent_along(commission.year)}%"
+  >
+    <board.Mark status={standing.status}/>
+  </li>
 }
 
 view Burst(summer: Summer) {

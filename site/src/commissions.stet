@@ -19,6 +19,10 @@ pub table Commission | year: Year | wood: Wood | wanted: Count {
   tenth              | 2024       | :forest    | 500_000
 }
 
+pub fn due_in(wood: Wood, year: Int) -> Commission? {
+  Commission.all.first_where(it => it.wood == wood and it.year == year)
+}
+
 pub fn Commission.first_year_to_bury(self) -> Int { @year - longest_term }
 
 pub fn Commission.last_year_to_bury(self) -> Int { @year - shortest_counting_term }

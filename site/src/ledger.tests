@@ -67,3 +67,25 @@ test "the saved chorus is sixteen years of exact silence, and then a summer" {
   expect file.body[44..summer_start].all(it => it == 0)
   expect file.body[summer_start..summer_start + 20_000].any(it => it != 0)
 }
+
+test "the timeline marks each commission, with a shape for how it stands" {
+  tab = open_game(helpers.burials(["O 400/17", "O 1,428/17", "O 900/17; O 540/13"]))
+  statuses = ["Met", "Met", "Open", "Open"]
+  for at, title in ["1820 Orchard", "1850 Orchard", "1854 Orchard", "1891 Willow Creek"] {
+    expect tab.attribute(css(".track li:nth-child({at + 1})"), "aria-label")
+      == "{title}: {statuses[at]}"
+  }
+
+  expect tab.count(css(".track .mark-met")) == 2 and tab.count(css(".track .mark-open")) == 8
+}
+
+test "each of the timeline's marks is above its year, and on a phone none covers another" {
+  tab = open_game([])
+  tab.resize(each(340, 900), 800)
+  marks = tab.bounding_boxes(css(".track li"))
+  for at, stem in tab.bounding_boxes(css(".stem")) {
+    mark = marks[at]
+    expect (mark.x + mark.width / 2.0 - stem.x - stem.width / 2.0).abs() < 1.0
+    expect marks[..at].all(it => it.x + it.width <= mark.x or (it.y - mark.y).abs() >= mark.height)
+  }
+}

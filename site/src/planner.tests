@@ -161,3 +161,19 @@ test "the pointer shows a column's tip, even if another cycle has taken its term
   wait(1s)
   expect tab.has_text(role(:tooltip), "{1803 + term}: Wrens eat up to")
 }
+
+test "a commission is marked on each of its own wood's charts, and its tip says what's wanted" {
+  tab = helpers.open_game(helpers.burials(["O 400/17", "O 1,428/17"]))
+  expect tab.texts(css("#plan-orchard .term:has(.wanted)")) == ["13", "17"]
+  expect tab.count(css(".term .wanted")) == 2
+  expect tab.attribute("13 years in Orchard", "data-tip")
+    == "1850: Wrens eat up to 240. Each survivor lays 3.4 eggs. A commission wants 300 survivors."
+  tab.click("Add a cycle in Orchard")
+  expect tab.texts(css("#plan-orchard .term:has(.wanted)")) == ["13", "17", "13", "17"]
+}
+
+test "a commission's tip says when its term is too short to count" {
+  (term, ending) = each((12, "300 survivors."), (13, "but a term under 10 years doesn't count."))
+  tab = helpers.open_game(helpers.burials(["O 400/17", "O 1,428/8", "O 1,000/{term}"]))
+  expect (tab.attribute("{22 - term} years in Orchard", "data-tip") else "").ends_with(ending)
+}

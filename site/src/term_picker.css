@@ -1,6 +1,6 @@
 .picker { display: grid; grid-template-columns: repeat(17, minmax(0, 1fr)) }
 
-.term { position: relative; display: grid; grid-template-columns: 100%; gap: 2px; padding: 3px 1px 0; border-radius: 4px; cursor: pointer }
+.term { position: relative; display: grid; grid-template-columns: 100%; gap: 2px; padding: 0.9rem 1px 0; border-radius: 4px; cursor: pointer }
 .term input { position: absolute; inset: 0; z-index: 1; width: 100%; height: 100%; margin: 0; opacity: 0; cursor: inherit }
 .term:hover { background: #ffffff14 }
 .term:has(:checked) { background: #ffffff24 }
@@ -11,6 +11,9 @@
 :checked ~ .column { filter: none }
 .pile { position: absolute; inset: 0; display: flex; flex-direction: column-reverse; transition: translate 0.15s }
 .pile span { transition: height 0.15s }
+
+.wanted :global(svg) { display: block; width: 0.7rem; height: 0.7rem; color: var(--foreground); fill: currentColor }
+.term .wanted { position: absolute; top: 0.1rem; left: 50%; translate: -50% }
 
 .years { font-size: 0.625rem; line-height: 1.7; letter-spacing: -0.03em; text-align: center; color: var(--muted-foreground); border-radius: 3px }
 :checked ~ .years { background: var(--cicada); color: var(--background); font-weight: 700 }

@@ -1,7 +1,10 @@
 // A chart of the birds' appetite in the years ahead, whose columns choose a clutch's term.
+import icons { Icon }
 import ./broods { Term }
+import ./commissions { shortest_counting_term }
 import ./forecast { Prospect }
 import ./game
+import ./woods { Wood }
 
 pub fn strength(term: Term) -> Text { (F64(broods.eggs_per_ten(term)) / 10.0).to_fixed(1) }
 
@@ -17,11 +20,12 @@ pub view TermPicker(index: Int, label: Str) {
           type="radio"
           name="term-{index}"
           aria-label="{prospect.term.with_noun("year", "years")} in {label}"
-          data-tip={tip(prospect, @clutch.wood.birds)}
+          data-tip={tip(prospect, @clutch.wood)}
           checked={prospect.term == @clutch.term}
           disabled={not game.plan.allows_term(index, prospect.term)}
           on.change={game.set_term(index, prospect.term)}
         />
+        if commissions.due_in(@clutch.wood, prospect.year) is not none { <CommissionMark/> }
         <Column prospect={prospect} eggs={@clutch.eggs} tallest={@tallest else 1}/>
         <span class="years">"{prospect.term}"</span>
       </label>
@@ -48,13 +52,21 @@ view Column(prospect: Prospect, eggs: Int, tallest: Int) {
   </span>
 }
 
-fn tip(prospect: Prospect, birds: Str) -> Text {
-  var text = "{prospect.year}: {birds} eat up to {prospect.appetite.total().with_commas()}."
+view CommissionMark() {
+  <span class="wanted"><Icon name={icons.star}/></span>
+}
+
+fn tip(prospect: Prospect, wood: Wood) -> Text {
+  var text = "{prospect.year}: {wood.birds} eat up to {prospect.appetite.total().with_commas()}."
   if prospect.company > 0 {
     text += " Another {prospect.company.with_commas()} emerge here."
   }
 
-  text + " Each survivor lays {strength(prospect.term)} eggs."
+  text += " Each survivor lays {strength(prospect.term)} eggs."
+  commission = commissions.due_in(wood, prospect.year) else return text
+  text += " A commission wants {commission.wanted.with_commas()} survivors"
+  if prospect.term >= shortest_counting_term { return text + "." }
+  text + ", but a term under {shortest_counting_term} years doesn't count."
 }
 
 pub view Legend() {
@@ -63,5 +75,6 @@ pub view Legend() {
     <li><span class="resident"></span>"Birds' appetite"</li>
     <li><span class="boom"></span>"A boom that you fed"</li>
     <li><span class="company"></span>"An overlapping brood"</li>
+    <li><CommissionMark/>"A commission"</li>
   </ul>
 }
