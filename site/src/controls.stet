@@ -8,6 +8,9 @@ pub view Controls() {
   <div class="controls" tabindex="-1">
     <hgroup>
       if playback.is_playing { <Waiting/> } else { <Advice/> }
+      <p id="stopped" class="lost" role="status">
+        if not playback.is_playing and not game.stopped_for.is_empty() { {why_stopped()} }
+      </p>
     </hgroup>
     <div class="buttons">
       <TakeBackButton/>
@@ -15,6 +18,11 @@ pub view Controls() {
       <BuryButton/>
     </div>
   </div>
+}
+
+fn why_stopped() -> Text {
+  names = game.stopped_for.map(it => "the {it.wood.title} commission of {it.year}").join(" and ")
+  "The ride stopped, because habit's plan would spoil {names}, which burying nothing would meet."
 }
 
 view Waiting() {

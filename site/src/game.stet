@@ -2,16 +2,18 @@
 import json { Json }
 import storage
 import ./broods { Term }
+import ./commissions { Commission }
 import ./dynasty { Clutch }
 import ./journal { Journal }
 import ./plans { Plan }
+import ./standings
 import ./woods { Wood }
 
 // A plan that the player has changed. It's only for the generation that follows these choices.
 data Draft { choices: Journal, clutches: List<Clutch> }
 Draft is Json
 
-live saved = storage.slot("journal", Journal {}, on.outside_change: @is_riding = false)
+live saved = storage.slot("journal", Journal {}, on.outside_change: catch_up())
 live saved_draft = storage.slot<Draft?>("draft", none)
 live link_setting = storage.slot("are_terms_linked", true)
 
@@ -20,6 +22,9 @@ var draft: Draft? = @saved_draft.value
 
 // While this is true, each new generation is buried by habit, without asking the player.
 pub var is_riding = false
+
+// The commissions that a ride stopped for, in this generation.
+pub var stopped_for: List<Commission> = []
 
 // Whether choosing one wood's term moves the other woods' too.
 pub live are_terms_linked = @link_setting.value
@@ -72,6 +77,12 @@ pub fn bury() -> Bool {
   @can_bury and save(Journal { ..@choices, generations: @choices.generations + [@plan.to_bury()] })
 }
 
+// Buries a ride's next generation, whose plan is habit's, unless that would spoil a commission.
+pub fn ride_on() {
+  @stopped_for = standings.spoiled_by(@plan.to_bury(), @dynasty)
+  if @stopped_for.is_empty() { _ = bury() }
+}
+
 pub fn take_back() {
   var earlier = copy @choices
   clutches = earlier.generations.pop() else return
@@ -90,6 +101,20 @@ fn save(changed: Journal) -> Bool {
     true
   })
 
-  if is_saved { set_draft(none) } else { @is_riding = false }
+  if is_saved {
+    set_draft(none)
+    drop_notices()
+  } else {
+    catch_up()
+  }
+
   is_saved
 }
+
+// Another tab has changed the game.
+fn catch_up() {
+  @is_riding = false
+  drop_notices()
+}
+
+fn drop_notices() { @stopped_for = [] }

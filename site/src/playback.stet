@@ -60,7 +60,7 @@ action play_after(start: Int) {
   while year < game.dynasty.year {
     year += 1
     await play_year(year)
-    if game.is_riding and year == game.dynasty.year { _ = game.bury() }
+    if game.is_riding and year == game.dynasty.year { game.ride_on() }
   }
 
   finish()

@@ -41,3 +41,11 @@ pub fn standing(dynasty: Dynasty, planned: [Clutch], commission: Commission) -> 
 pub fn all(dynasty: Dynasty, planned: [Clutch]) -> List<Standing> {
   Commission.all.map(it => standing(dynasty, planned, it))
 }
+
+// The commissions that burying nothing would meet, and that burying these clutches wouldn't.
+pub fn spoiled_by(planned: [Clutch], dynasty: Dynasty) -> List<Commission> {
+  Commission.all.filter(it => {
+    standing(dynasty, [], it).status == :on_course
+      and standing(dynasty, planned, it).status != :on_course
+  })
+}

@@ -84,3 +84,11 @@ test "a forecast comes true, whatever is buried later in other woods" (
     }
   }
 }
+
+test "a plan spoils only a commission that would be met without it" {
+  in_1840 = after(["O 400/17", "O 1,428/17", "O 900/17; O 2,850/3"])
+  expect outlook(in_1840, "", :third) == (:on_course, 660)
+  expect outlook(in_1840, "O 2,850/3", :third) == (:open, 0)
+  expect spoiled_by(clutches("O 2,850/3"), in_1840) == [Commission.third]
+  expect spoiled_by(clutches("O 300/3; W 2,974/3"), in_1840).is_empty()
+}
