@@ -177,3 +177,24 @@ test "a commission's tip says when its term is too short to count" {
   tab = helpers.open_game(helpers.burials(["O 400/17", "O 1,428/8", "O 1,000/{term}"]))
   expect (tab.attribute("{22 - term} years in Orchard", "data-tip") else "").ends_with(ending)
 }
+
+test "an egg field shows commas, and takes a number with or without them" {
+  tab = helpers.open_game(helpers.perfect_game()[..27])
+  expect tab.value("Eggs in Old Forest") == "1,800,000"
+  expect not tab.overflows_horizontally("Eggs in Old Forest")
+  for (typed, kept) in [
+    ("1195135", "1,195,135"),
+    ("1,195,134", "1,195,134"),
+    (" 1,195,13 ", "119,513"),
+    ("１２００", "1,200"),
+    (",", "1,200"),
+    ("1.5", "1,200"),
+  ] {
+    tab.type("Eggs in Old Forest", typed)
+    tab.press("tab")
+    expect tab.value("Eggs in Old Forest") == kept
+    expect tab.value("Share of the eggs for Old Forest") == kept.replace(",", "")
+  }
+
+  expect tab.has_text(role(:alert), "This isn't valid.")
+}

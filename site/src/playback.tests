@@ -71,7 +71,7 @@ test "a burial in another tab replaces this one's half-made plan" {
   first.click("Add a cycle in Orchard")
   second.click("Bury 400 eggs")
   wait(1s)
-  expect first.value("Eggs in Orchard") == "1428" and first.count(css(".clutch")) == 4
+  expect first.value("Eggs in Orchard") == "1,428" and first.count(css(".clutch")) == 4
 }
 
 test "hearing it all plays each summer again, and keeps the plan that was being made" {

@@ -10,7 +10,11 @@ pub view Plot(wood: Wood) {
   live colony = playback.shown.colony(wood)
   live appetite = @colony.appetite(@colony.year)
   live met = Commission.all.filter(it => @colony.has_met(it))
-  live groves = if @met.is_empty() { "" } else { " and {@met.size.with_noun("new grove", "new groves")}" }
+  live groves = if @met.is_empty() {
+    ""
+  } else {
+    " and {@met.size.with_noun("new grove", "new groves")}"
+  }
 
   <svg
     id="plot-{wood.name}"

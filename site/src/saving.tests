@@ -98,7 +98,7 @@ test "a plan that was taken back is still there after a reload" {
   tab = open_game(overlapping_generations()[..2])
   tab.click("Take back")
   tab.reload()
-  expect tab.value("Eggs in Orchard") == "1000" and tab.value("Eggs in Orchard, cycle 2") == "428"
+  expect tab.value("Eggs in Orchard") == "1,000" and tab.value("Eggs in Orchard, cycle 2") == "428"
 }
 
 type Edit = eggs(Wood, u8) | term(Wood, Term) | split(Wood) | merge(Wood) | link | take_back

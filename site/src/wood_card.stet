@@ -3,6 +3,7 @@ import icons { Icon }
 import ./dynasty { Clutch }
 import ./forecast
 import ./game
+import ./numerals { Numeral }
 import ./plans
 import ./term_picker { TermPicker }
 import ./woods { Wood }
@@ -71,8 +72,8 @@ view EggFields(index: Int, label: Str, eggs: Int) {
     <input
       inputmode="numeric"
       aria-label="Eggs in {label}"
-      value={eggs}
-      on.change={game.set_eggs(index, value)}
+      value={Numeral(eggs)}
+      on.change={game.set_eggs(index, value.number)}
     />
     "eggs"
     if plans.is_extra(index) {
