@@ -198,3 +198,21 @@ test "an egg field shows commas, and takes a number with or without them" {
 
   expect tab.has_text(role(:alert), "This isn't valid.")
 }
+
+test "a forecast speaks of one cicada in the singular" {
+  tab = open_tab("/")
+  tab.type("Share of the eggs for Orchard", "61")
+  expect forecasts(tab)[0] == "1820: 60 eaten, 1 survives. It lays 4 eggs."
+  tab.click("1 year in Orchard")
+  expect forecasts(tab)[0] == "1804: 60 eaten, 1 survives. It lays 1 egg."
+  tab.type("Share of the eggs for Orchard", "1")
+  tab.click("Add a cycle in Orchard")
+  expect (tab.attribute("1 year in Orchard, cycle 2", "data-tip") else "").contains(
+    "1 emerges here"
+  )
+
+  crowded = helpers.open_game(helpers.overlapping_generations()[..2])
+  crowded.type("Share of the eggs for Orchard", "4")
+  crowded.click("13 years in Orchard")
+  expect forecasts(crowded)[0].contains("3 survive. 1 interbreeds and loses the beat. The rest lay")
+}

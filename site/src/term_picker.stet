@@ -59,7 +59,7 @@ view CommissionMark() {
 fn tip(prospect: Prospect, wood: Wood) -> Text {
   var text = "{prospect.year}: {wood.birds} eat up to {prospect.appetite.total().with_commas()}."
   if prospect.company > 0 {
-    text += " Another {prospect.company.with_commas()} emerge here."
+    text += " Another {prospect.company.with_noun("emerges", "emerge")} here."
   }
 
   text += " Each survivor lays {strength(prospect.term)} eggs."

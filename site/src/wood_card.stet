@@ -98,17 +98,21 @@ view Forecast(clutch: Clutch, siblings: List<Clutch>) {
       some(fate) if fate.survivors == 0 => <span class="doomed">"{year}: every one is eaten."</span>
       some(fate) => {
         "{year}: {fate.eaten.with_commas()} eaten, "
-        <b>"{fate.survivors.with_commas()} survive"</b>
+        <b>{fate.survivors.with_noun("survives", "survive")}</b>
         ". "
         if fate.interbred > 0 {
           <span class="blurred">
-            "{fate.interbred.with_commas()} interbreed and lose the beat. "
+            "{fate.interbred.with_noun("interbreeds and loses", "interbreed and lose")} the beat. "
           </span>
         }
         <span class="payout">
-          if fate.interbred > 0 { "The rest lay " } else { "They lay " }
-          "{term_picker.strength(clutch.term)} each: "
-          <b>"{fate.eggs.with_commas()} eggs"</b>
+          if fate.survivors == 1 {
+            "It lays "
+          } else {
+            if fate.interbred > 0 { "The rest lay " } else { "They lay " }
+            "{term_picker.strength(clutch.term)} each: "
+          }
+          <b>{fate.eggs.with_noun("egg", "eggs")}</b>
           "."
         </span>
       }
