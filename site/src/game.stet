@@ -29,6 +29,9 @@ pub var stopped_for: List<Commission> = []
 // Whether choosing one wood's term moves the other woods' too.
 pub live are_terms_linked = @link_setting.value
 
+// The term that was last chosen for every wood at once, in this generation.
+var linked_term: Term? = none
+
 pub live choices = @saved.value
 pub live dynasty = @choices.replay()
 pub live plan = drafted_plan() else Plan.by_habit(@dynasty)
@@ -60,9 +63,17 @@ pub fn merge(index: Int) { revise(it => it.merge(index)) }
 pub fn set_term(index: Int, term: Term) {
   if @are_terms_linked and not plans.is_extra(index) {
     revise(it => it.set_term_everywhere(term))
+    @linked_term = term
   } else {
     revise(it => it.set_term(index, term))
+    if not plans.is_extra(index) { @linked_term = none }
   }
+}
+
+// The term that the other woods moved to, if this one couldn't because its other cycle has it.
+pub fn term_refused_in(wood: Wood) -> Term? {
+  term = try @linked_term
+  if @are_terms_linked and not @plan.allows_term(Int(wood), term) { term } else { none }
 }
 
 pub fn link_terms(are_linked: Bool) { @link_setting.set(are_linked) }
@@ -117,4 +128,7 @@ fn catch_up() {
   drop_notices()
 }
 
-fn drop_notices() { @stopped_for = [] }
+fn drop_notices() {
+  @stopped_for = []
+  @linked_term = none
+}

@@ -4,7 +4,8 @@
 header { display: flex; flex-wrap: wrap; justify-content: space-between; align-items: baseline }
 h3 { margin: 0; font-size: 1.15rem }
 header p { margin: 0; font-size: 0.8rem; color: var(--muted-foreground) }
-.rhythm { width: 100% }
+.rhythm, .behind { width: 100% }
+header .behind { color: var(--loss) }
 
 .clutch { display: grid; gap: 0.4rem; grid-template-columns: minmax(0, 1fr) }
 .clutch + .clutch { padding-top: 0.5rem; border-top: 1px dashed var(--border) }

@@ -23,6 +23,12 @@ pub view WoodCard(wood: Wood) {
       <h3>{wood.title}</h3>
       <p class="room">"Room for {game.dynasty.colony(wood).free_room().with_commas()}"</p>
       <p class="rhythm">"{wood.birds} peak every {wood.period} years"</p>
+      <p class="behind" role="status">
+        if game.term_refused_in(wood) is some(term) {
+          "{wood.title} stays at {game.plan.clutches[Int(wood)].term.with_noun("year", "years")}, "
+          "because another of its cycles already has {term}."
+        }
+      </p>
     </header>
     for place, index in @indexes key place {
       <ClutchEditor index={index} label={label_for(wood, place)}/>
