@@ -13,16 +13,21 @@ import ./woods { Wood }
 
 pub view Scene() {
   <section class="scene" aria-label="The woods" tabindex="-1">
-    <div class="glow" style.opacity={score.magnitude(F64(playback.summer.emerged()))}></div>
-    <svg class="hills" viewBox="0 0 1200 280" preserveAspectRatio="none" aria-hidden="true">
-      <path d="M0 138Q110 104 250 130T520 112T830 92T1200 96V176H0"/>
-      <path d="M0 158Q160 132 330 154T660 132T960 136T1200 122V176H0"/>
-    </svg>
-    <div class="soil"></div>
-    for wood in Wood.all { <Plot wood={wood}/> }
-    if not playback.summer.swarms.is_empty() {
-      <Swarms key="{playback.summer.year} {playback.summer.survivors()}" summer={playback.summer}/>
-    }
+    <div class="picture">
+      <div class="glow" style.opacity={score.magnitude(F64(playback.summer.emerged()))}></div>
+      <svg class="hills" viewBox="0 0 1200 280" preserveAspectRatio="none" aria-hidden="true">
+        <path d="M0 138Q110 104 250 130T520 112T830 92T1200 96V176H0"/>
+        <path d="M0 158Q160 132 330 154T660 132T960 136T1200 122V176H0"/>
+      </svg>
+      <div class="soil"></div>
+      for wood in Wood.all { <Plot wood={wood}/> }
+      if not playback.summer.swarms.is_empty() {
+        <Swarms
+          key="{playback.summer.year} {playback.summer.survivors()}"
+          summer={playback.summer}
+        />
+      }
+    </div>
     <p id="year">"{playback.shown.year}"</p>
     <p id="report" role="status">
       if report(playback.summer) is some(text) { <span>{text}</span> }

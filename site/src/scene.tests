@@ -122,3 +122,22 @@ test "new trees follow the year on show, and go when their burial is taken back"
   tab.click("Take back")
   expect groves(tab) == [0, 0, 0, 0]
 }
+
+test "on a phone or a tablet, the report is clear of the deepest eggs" {
+  tab = open_game(helpers.burials(["O 400/17"]))
+  for width in [340, 390, 820] {
+    tab.resize(width, 800)
+    eggs = tab.bounding_box(css(".planned"))
+    expect eggs.y + eggs.height <= tab.bounding_box(css("#report")).y
+  }
+}
+
+test "a long report takes no more of a small screen than a short one" {
+  (short, long) = (open_game([]), test_tabs.open_blank_tab(browser: "other"))
+  long.store(:local, "journal", helpers.saved_text(helpers.perfect_game()))
+  long.visit("/")
+  for width in [340, 640] {
+    for tab in [short, long] { tab.resize(width, 800) }
+    expect long.bounding_box(css(".scene")).height == short.bounding_box(css(".scene")).height
+  }
+}
