@@ -38,7 +38,7 @@ pub fn meal_eaten(progress: F64) -> F64 { ease(0.35, 0.7, progress) }
 // A brood swells as it emerges, thins as the birds eat, and fades at the summer's end.
 pub fn loudness(emergence: Emergence, progress: F64) -> F64 {
   size = magnitude(F64(emergence.brood.size) - F64(emergence.eaten) * meal_eaten(progress))
-  (0.14 * size + 0.6 * size.powi(4)) * ease(0.0, 0.22, progress) * ease(1.0, 0.75, progress)
+  (0.4 * size + 0.34 * size.powi(4)) * ease(0.0, 0.22, progress) * ease(1.0, 0.75, progress)
 }
 
 // Goes smoothly from 0 to 1, as `at` goes from `start` to `end`.

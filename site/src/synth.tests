@@ -25,6 +25,23 @@ test "each tenfold of cicadas is louder and lasts longer" {
   }
 }
 
+// The first game's first summer measured 0.0246 when its owner found it too faint.
+test "a brood of 400 is at least twice as strong as that" {
+  emergence = Brood { laid: 1803, term: 17, size: 400 }.emerge(1820, 60)
+  recording = record(Summer { year: 1820, swarms: [Swarm { wood: :orchard, emergence }] })
+  expect volume(recording.left) >= 2.0 * 0.0246
+}
+
+test "each doubling of a brood is louder, from 400 to the largest that a wood can hold" {
+  var before = 0.0
+  for doublings in 0..=12 {
+    recording = sound_of([swarm(:forest, 17, 0, u32(400 * 2.pow(doublings)))])
+    level = volume(recording.left + recording.right)
+    expect level > before
+    before = level
+  }
+}
+
 test "a brood that's all eaten is heard, and then falls silent" {
   samples = sound_of([swarm(:creek, 13, 5000, 0)]).left
   expect volume(samples[..samples.size / 2]) > 0.01
