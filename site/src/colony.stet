@@ -2,7 +2,7 @@
 import ./birds { Appetite, Flock }
 import ./breeding
 import ./broods { Brood, Emergence, Term, Year, first_year, last_year }
-import ./commissions { Commission }
+import ./commissions { Commission, is_met, room_after }
 import ./feast { Count }
 
 pub type Colony {
@@ -14,19 +14,26 @@ pub type Colony {
   // No brood stays underground past its year, and none has come up ahead of it.
   claim every brood in @buried { brood.laid <= @year < brood.laid + brood.term }
   claim every emergence in @history { emergence.year <= @year }
-  // The roots never hold more nymphs than they can feed.
-  claim @buried.sum(it => it.size) <= @room()
+  // The roots never hold more than their starting room, plus what they've earned so far.
+  claim @buried.sum(it => it.size) <= room_after(@flock.wood, @history)
 
 pub fn Colony.new(flock: Flock) -> Colony { Colony { flock } }
 
 pub fn Colony.nymphs(self) -> Count { @buried.sum(it => it.size) }
 
 pub fn Colony.has_met(self, commission: Commission) -> Bool {
+  claim result == is_met(commission, @flock.wood, @history)
+
+  // None is met, and so none pays, ahead of its year.
+  claim if result { commission.year <= @year }
+
   commission.wood == @flock.wood and commission.count_in(@history) >= commission.wanted
 }
 
 // Room is worked out from the history, so there's no reward to pay twice or to take back.
 pub fn Colony.room(self) -> Count {
+  claim result == room_after(@flock.wood, @history)
+
   wood = @flock.wood
   wood.starting_room + commissions.reward(wood) * Commission.all.count(it => @has_met(it))
 }
@@ -83,11 +90,25 @@ pub fn Colony.next_year(self) -> Colony {
   spec hunger = @flock.appetite(@year + 1, @history)
   claim is_fair_meal(emerged, hunger.resident + hunger.boom)
 
+  // A commission is decided by its own summer, for good.
+  spec wood = @flock.wood
+  claim every commission: Commission {
+    is_met(commission, wood, result.history)
+      == is_met(commission, wood, if commission.year == result.year { emerged } else { @history })
+  }
+
+  // Meeting one pays half the starting room, in that year and no other.
+  spec is_paid = any commission: Commission { is_met(commission, wood, emerged) }
+  claim room_after(wood, result.history)
+    == room_after(wood, @history) + if is_paid { wood.starting_room / 2 } else { 0 }
+
   year = @year + 1
   due = @buried.filter(it => it.due() == year)
   asleep = @buried.filter(it => it.due() != year)
   summer = face_the_birds(due, year, @appetite(year).total())
   hybrids = breeding.hybrids(summer, year)
+
+  proof commissions.pays_once(wood, @history, summer, year)
 
   // The hybrids fit in the room that their parents left.
   prove summer.sum(it => breeding.interbred(it, summer)) <= summer.sum(it => it.brood.size)

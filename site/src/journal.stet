@@ -2,6 +2,7 @@
 // the rules, so no saved text can bring in a state that the rules wouldn't reach.
 import json { Json }
 import ./broods { Year, first_year, last_year }
+import ./commissions
 import ./dynasty { Clutch, Dynasty }
 import ./woods { Wood }
 
@@ -125,7 +126,7 @@ pub spec fn eggs_for(wood: Wood, clutches: [Clutch]) -> Int {
 
 pub spec fn room_in(dynasty: Dynasty, wood: Wood) -> Int {
   colony = dynasty.colonies[Int(wood)]
-  colony.room() - colony.buried.sum(it => it.size)
+  commissions.room_after(wood, colony.history) - colony.buried.sum(it => it.size)
 }
 
 fn wait_for_eggs(edit dynasty: Dynasty, until: Int) {

@@ -1,5 +1,5 @@
 // How each commission stands: its result if it has had its year, and otherwise its forecast.
-import ./commissions { Commission }
+import ./commissions { Commission, tally }
 import ./dynasty { Clutch, Dynasty }
 import ./feast { Count }
 import ./forecast
@@ -19,6 +19,15 @@ pub fn Standing.is_decided(self) -> Bool { @status is :met | :missed }
 
 // `planned` is what would be buried now, in any of the woods.
 pub fn standing(dynasty: Dynasty, planned: [Clutch], commission: Commission) -> Standing {
+  spec history = dynasty.colonies[Int(commission.wood)].history
+  spec is_past = commission.year <= dynasty.year
+  claim result.commission == commission
+  claim (result.status == :met) == (tally(commission, history) >= commission.wanted)
+  claim (result.status is :met | :missed) == (is_past or dynasty.is_over())
+  claim if is_past {
+    result.count is some(count) and count == tally(commission, history)
+  }
+
   colony = dynasty.colony(commission.wood)
   if commission.year <= dynasty.year {
     status: Status = if colony.has_met(commission) { :met } else { :missed }
