@@ -2,7 +2,7 @@
 import ./birds { Appetite, Flock }
 import ./breeding
 import ./broods { Brood, Emergence, Term, Year, first_year, last_year }
-import ./commissions { Commission, is_met, room_after }
+import ./commissions { Commission, is_met, room_after, tally }
 import ./feast { Count }
 
 pub type Colony {
@@ -93,8 +93,8 @@ pub fn Colony.next_year(self) -> Colony {
   // A commission is decided by its own summer, for good.
   spec wood = @flock.wood
   claim every commission: Commission {
-    is_met(commission, wood, result.history)
-      == is_met(commission, wood, if commission.year == result.year { emerged } else { @history })
+    tally(commission, result.history)
+      == tally(commission, if commission.year == result.year { emerged } else { @history })
   }
 
   // Meeting one pays half the starting room, in that year and no other.
@@ -115,6 +115,58 @@ pub fn Colony.next_year(self) -> Colony {
   prove summer.sum(it => it.brood.size) == due.sum(it => it.size)
   prove due.sum(it => it.size) + asleep.sum(it => it.size) == @buried.sum(it => it.size)
   Colony { flock: @flock, year, buried: asleep + hybrids, history: copy @history + summer }
+}
+
+// How many will count for a commission of this wood's, if nothing more is buried here.
+pub fn Colony.foresee(self, commission: Commission) -> Count {
+  claim @outlook(commission) == some(result)
+
+  var later = self
+  while later.year < commission.year {
+    invariant later.outlook(commission) == @outlook(commission)
+
+    later = later.next_year()
+  }
+
+  commission.count_in(later.history)
+}
+
+// The tally that the years lead to. It's none only if one of them never comes to an end.
+pub spec fn Colony.outlook(self, commission: Commission) -> Int? {
+  decreases last_year - @year
+
+  if @year >= commission.year { return tally(commission, @history) }
+  (try @following()).outlook(commission)
+}
+
+// To a proof, this is also none if the call doesn't return.
+pub fn Colony.following(self) -> Colony? {
+  if @year < last_year { @next_year() } else { none }
+}
+
+// Any that will count are underground already, so a game can't die out before they emerge.
+pub proof fn needs_nymphs(colony: Colony, commission: Commission) {
+  require colony.year < commission.year
+  decreases last_year - colony.year
+  claim if colony.outlook(commission) is some(count) and count > 0 { has_own_nymph(colony.buried) }
+
+  if colony.following() is some(next) {
+    if next.year < commission.year { needs_nymphs(next, commission) }
+    spec emerged = next.history[colony.history.size..]
+    prove tally(commission, colony.history) == 0
+    prove if tally(commission, emerged) > 0 {
+      any it in emerged { it.survivors > 0 and not it.brood.is_hybrid }
+    }
+
+    prove every it in emerged { colony.buried.has(it.brood) }
+    prove if tally(commission, next.history) > 0 { has_own_nymph(colony.buried) }
+    prove every brood in next.buried { brood.is_hybrid or colony.buried.has(brood) }
+    prove if has_own_nymph(next.buried) { has_own_nymph(colony.buried) }
+  }
+}
+
+spec fn has_own_nymph(buried: [Brood]) -> Bool {
+  any brood in buried { brood.size > 0 and not brood.is_hybrid }
 }
 
 fn face_the_birds(due: [Brood], year: Year, appetite: Count) -> List<Emergence> {

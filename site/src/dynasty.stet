@@ -2,6 +2,7 @@
 import ./birds { Flock }
 import ./broods { Brood, Term, Year, first_year, last_year }
 import ./colony { Colony }
+import ./commissions { Commission }
 import ./feast { Count }
 import ./woods { Wood }
 
@@ -41,6 +42,11 @@ pub fn Dynasty.is_over(self) -> Bool {
   claim result == (@year == 2024 or (@eggs == 0 and not has_nymph))
 
   @year == last_year or @is_extinct()
+}
+
+// How many will count for a commission, if nothing more is buried in its wood.
+pub spec fn Dynasty.outlook(self, commission: Commission) -> Int? {
+  @colonies[Int(commission.wood)].outlook(commission)
 }
 
 // Whether this clutch was buried in that year. Its brood may have emerged since.
@@ -86,10 +92,19 @@ pub fn Dynasty.pass_year(edit self) {
     @has_raised(clutch, laid) == old @has_raised(clutch, laid)
   }
 
+  claim every commission: Commission { @outlook(commission) == (old self).outlook(commission) }
+
   // The player gets this summer's eggs from every wood, and no others.
   claim @eggs == @colonies.sum(it => it.eggs_laid(@year))
 
   year = @year + 1
   colonies = @colonies.map(it => it.next_year())
+  prove every commission: Commission {
+    colonies[Int(commission.wood)].outlook(commission) == @outlook(commission)
+  } by {
+    prove colonies[Int(commission.wood)] == @colonies[Int(commission.wood)].next_year()
+    cases @year < commission.year
+  }
+
   self = Dynasty { colonies, year, eggs: colonies.sum(it => it.eggs_laid(year)) }
 }

@@ -4,7 +4,6 @@ import ./birds { Appetite }
 import ./breeding
 import ./broods { Term, last_year, longest_term }
 import ./colony { Colony }
-import ./commissions { Commission }
 import ./dynasty { Clutch, Dynasty }
 import ./feast { Count }
 import ./plans { Plan }
@@ -64,10 +63,4 @@ pub fn payout(dynasty: Dynasty, plan: Plan) -> Count {
   }
 
   eggs
-}
-
-// How many would count for a commission that's due within the longest term.
-pub fn count_for(commission: Commission, dynasty: Dynasty, planned: [Clutch]) -> Count {
-  own = planned.filter(it => it.wood == commission.wood)
-  commission.count_in(future(dynasty.colony(commission.wood), own).history)
 }

@@ -2,7 +2,7 @@
 // the rules, so no saved text can bring in a state that the rules wouldn't reach.
 import json { Json }
 import ./broods { Year, first_year, last_year }
-import ./commissions
+import ./commissions { Commission }
 import ./dynasty { Clutch, Dynasty }
 import ./woods { Wood }
 
@@ -42,8 +42,37 @@ pub fn Journal.replay(self, until: Int = last_year) -> Dynasty {
     }
   }
 
+  // What's foreseen with a generation buried still holds, if no later one buries in that wood.
+  claim every play_generation(earlier, plan, _) returned _ {
+    every commission: Commission {
+      is_left_alone = every play_generation(later, more, _) returned _ {
+        later.year <= earlier.year or spares(commission.wood, more)
+      }
+
+      if is_left_alone {
+        result.outlook(commission) == bury_all(earlier, plan).outlook(commission)
+      }
+    }
+  }
+
   var dynasty = Dynasty(@peak_year)
   for clutches in @generations {
+    invariant every play_generation(earlier, plan, _) returned _ {
+      every commission: Commission {
+        is_left_alone = every play_generation(later, more, _) returned _ {
+          later.year <= earlier.year or spares(commission.wood, more)
+        }
+
+        if is_left_alone {
+          dynasty.outlook(commission) == bury_all(earlier, plan).outlook(commission)
+        }
+      }
+    }
+
+    invariant every play_generation(earlier, _, _) returned _ {
+      earlier.year < dynasty.year or dynasty.is_over() or dynasty.year >= until
+    }
+
     invariant every play_generation(earlier, played, _) returned _ {
       if can_bury_all(earlier, played) { has_buried_all(dynasty, played, earlier.year) }
     }
@@ -67,6 +96,31 @@ fn play_generation(take dynasty: Dynasty, clutches: [Clutch], until: Int) -> Dyn
   // Each clutch is tried just once, so none becomes two broods.
   claim before Dynasty.bury(_, clutch) { clutch == clutches[Dynasty.bury.calls.size] }
 
+  // Once these are buried, waiting doesn't change what will count for a commission.
+  claim every commission: Commission {
+    result.outlook(commission) == bury_all(earlier, clutches).outlook(commission)
+  }
+
+  claim every commission: Commission {
+    if spares(commission.wood, clutches) {
+      result.outlook(commission) == earlier.outlook(commission)
+    }
+  }
+
+  var later = bury_all(dynasty, clutches)
+  wait_for_eggs(edit later, until)
+  later
+}
+
+pub fn bury_all(take dynasty: Dynasty, clutches: [Clutch]) -> Dynasty {
+  spec earlier = old dynasty
+  claim result.year == earlier.year and adds_only(earlier, clutches, result)
+  claim if can_bury_all(earlier, clutches) { has_buried_all(result, clutches, earlier.year) }
+  claim before Dynasty.bury(_, clutch) { clutch == clutches[Dynasty.bury.calls.size] }
+  claim every wood: Wood {
+    if spares(wood, clutches) { result.colonies[Int(wood)] == earlier.colonies[Int(wood)] }
+  }
+
   for at, clutch in clutches {
     invariant Dynasty.bury.calls.size == at
     invariant dynasty.year == earlier.year and adds_only(earlier, clutches, dynasty)
@@ -75,14 +129,22 @@ fn play_generation(take dynasty: Dynasty, clutches: [Clutch], until: Int) -> Dyn
         and can_bury_all(dynasty, clutches[at..])
     }
 
+    invariant every wood: Wood {
+      if spares(wood, clutches) { dynasty.colonies[Int(wood)] == earlier.colonies[Int(wood)] }
+    }
+
     proof first_fits(dynasty, clutches[at..])
 
     // Only a journal that was edited by hand has a clutch that's refused.
     _ = dynasty.bury(clutch)
   }
 
-  wait_for_eggs(edit dynasty, until)
   dynasty
+}
+
+// None of these is for that wood.
+spec fn spares(wood: Wood, clutches: [Clutch]) -> Bool {
+  every clutch in clutches { clutch.wood != wood }
 }
 
 // The older broods are all kept, and any new one is one of these clutches, laid in that year.
@@ -138,11 +200,18 @@ fn wait_for_eggs(edit dynasty: Dynasty, until: Int) {
     dynasty.has_raised(clutch, laid) == (old dynasty).has_raised(clutch, laid)
   }
 
+  claim every commission: Commission {
+    dynasty.outlook(commission) == (old dynasty).outlook(commission)
+  }
+
   // It never passes over a summer whose eggs the player could have invested.
   claim before Dynasty.pass_year(passing) { passing.year == old dynasty.year or passing.eggs == 0 }
 
   while dynasty.year < until and not dynasty.is_over() {
     invariant dynasty.year == old dynasty.year or dynasty.eggs == 0
+    invariant every commission: Commission {
+      dynasty.outlook(commission) == (old dynasty).outlook(commission)
+    }
 
     dynasty.pass_year()
     if dynasty.eggs > 0 { return }

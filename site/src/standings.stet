@@ -1,8 +1,9 @@
 // How each commission stands: its result if it has had its year, and otherwise its forecast.
+import ./colony { needs_nymphs }
 import ./commissions { Commission, tally }
 import ./dynasty { Clutch, Dynasty }
 import ./feast { Count }
-import ./forecast
+import ./journal { bury_all }
 
 pub table Status | title: Str {
   met            | "Met"
@@ -28,6 +29,12 @@ pub fn standing(dynasty: Dynasty, planned: [Clutch], commission: Commission) -> 
     result.count is some(count) and count == tally(commission, history)
   }
 
+  // What's foreseen once the plan is buried is what a replay comes to, as journal.stet proves.
+  spec outlook = bury_all(dynasty, planned).outlook(commission)
+  spec is_near = not is_past and not dynasty.is_over() and commission.year <= dynasty.year + 17
+  claim (result.status == :on_course) == (is_near and is_enough(outlook, commission))
+  claim if is_near { result.count is some(count) and outlook == some(count) }
+
   colony = dynasty.colony(commission.wood)
   if commission.year <= dynasty.year {
     status: Status = if colony.has_met(commission) { :met } else { :missed }
@@ -39,7 +46,8 @@ pub fn standing(dynasty: Dynasty, planned: [Clutch], commission: Commission) -> 
     return Standing { commission, status: :open, count: none }
   }
 
-  count = forecast.count_for(commission, dynasty, planned)
+  sown = bury_all(dynasty, planned)
+  count = sown.colony(commission.wood).foresee(commission)
   Standing {
     commission,
     status: if count >= commission.wanted { :on_course } else { :open },
@@ -53,8 +61,30 @@ pub fn all(dynasty: Dynasty, planned: [Clutch]) -> List<Standing> {
 
 // The commissions that burying nothing would meet, and that burying these clutches wouldn't.
 pub fn spoiled_by(planned: [Clutch], dynasty: Dynasty) -> List<Commission> {
+  claim every commission: Commission {
+    result.has(commission)
+      == (standing(dynasty, [], commission).status == :on_course
+        and not is_enough(bury_all(dynasty, planned).outlook(commission), commission))
+  }
+
   Commission.all.filter(it => {
     standing(dynasty, [], it).status == :on_course
       and standing(dynasty, planned, it).status != :on_course
   })
+}
+
+// While enough are foreseen, a commission is never missed, even by the game's ending early.
+pub proof fn is_met_as_foreseen(dynasty: Dynasty, commission: Commission) {
+  require is_enough(dynasty.outlook(commission), commission)
+  claim if dynasty.year >= commission.year or dynasty.is_over() {
+    standing(dynasty, [], commission).status == :met
+  }
+
+  if dynasty.year < commission.year {
+    needs_nymphs(dynasty.colonies[Int(commission.wood)], commission)
+  }
+}
+
+spec fn is_enough(outlook: Int?, commission: Commission) -> Bool {
+  outlook is some(count) and count >= commission.wanted
 }
