@@ -34,6 +34,9 @@ pub fn Colony.has_met(self, commission: Commission) -> Bool {
 pub fn Colony.room(self) -> Count {
   claim result == room_after(@flock.wood, @history)
 
+  // A miss takes no room away, and no game earns more than three rewards in a wood.
+  claim @flock.wood.starting_room <= result <= @flock.wood.starting_room * 5 / 2
+
   wood = @flock.wood
   wood.starting_room + commissions.reward(wood) * Commission.all.count(it => @has_met(it))
 }

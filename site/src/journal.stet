@@ -57,6 +57,9 @@ pub fn Journal.replay(self, until: Int = last_year) -> Dynasty {
 
   var dynasty = Dynasty(@peak_year)
   for clutches in @generations {
+    // This one spares the prover a long search.
+    invariant dynasty.eggs > 0 or dynasty.is_over() or dynasty.year >= until
+
     invariant every play_generation(earlier, plan, _) returned _ {
       every commission: Commission {
         is_left_alone = every play_generation(later, more, _) returned _ {
@@ -87,6 +90,7 @@ pub fn Journal.replay(self, until: Int = last_year) -> Dynasty {
 fn play_generation(take dynasty: Dynasty, clutches: [Clutch], until: Int) -> Dynasty {
   spec earlier = old dynasty
   claim result.year > earlier.year or result.is_over() or result.year >= until
+  claim result.eggs > 0 or result.is_over() or result.year >= until
   claim adds_only(earlier, clutches, result)
   claim if can_bury_all(earlier, clutches) { has_buried_all(result, clutches, earlier.year) }
 
@@ -112,6 +116,7 @@ fn play_generation(take dynasty: Dynasty, clutches: [Clutch], until: Int) -> Dyn
   later
 }
 
+// Forecasts of commissions use this too, so they bury a plan just as a replay will.
 pub fn bury_all(take dynasty: Dynasty, clutches: [Clutch]) -> Dynasty {
   spec earlier = old dynasty
   claim result.year == earlier.year and adds_only(earlier, clutches, result)
