@@ -1,4 +1,4 @@
-.next { position: sticky; top: 0; z-index: 2; display: grid; grid-template-columns: 1fr 1fr; gap: 0.6rem; margin: 0; padding: 0.3rem 0; list-style: none; background: var(--background); font-size: 0.85rem }
+.next { position: sticky; top: 0; z-index: 2; display: grid; grid-auto-flow: column; grid-auto-columns: minmax(0, 1fr); gap: 0.6rem; margin: 0; padding: 0.3rem 0; list-style: none; background: var(--background); font-size: 0.85rem }
 li { display: flex; flex-wrap: wrap; gap: 0 0.6rem; align-content: start; margin: 0; padding: 0.25rem 0.85rem; border: 1px solid var(--border); border-radius: var(--radius); background: var(--card) }
 .terms { margin-right: auto; color: var(--muted-foreground) }
 .terms span { display: inline-block; white-space: pre-wrap }

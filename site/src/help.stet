@@ -46,8 +46,8 @@ view Rules() {
       <b>"Commissions plant trees. "</b>
       "Each of the ten wants so many survivors in one wood and year, from broods that you buried for "
       "10 years or more. Those that interbreed count, but hybrids and shorter terms don't. Meet one, "
-      "and that wood's room grows for good by half its starting room, with no more birds. Missing one "
-      "costs nothing."
+      "and that wood's room grows for good by half its starting room, with no more birds. "
+      "Missing one costs nothing."
     </p>
     <p>
       <b>"Stay on course. "</b>
