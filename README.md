@@ -59,6 +59,7 @@ Every game has the same ten.
   that are underground in that year. A commission's year stays on show for at least two seconds, so
   that its report can be read even if nothing emerged. The saved chorus has no such pause.
 - A game that was saved before there were commissions keeps its history, and gets those that it met.
+  Only if it was edited by hand, to ask for more room than there was, may that clutch now be buried.
 
 ## The figures
 
@@ -69,8 +70,9 @@ Every game has the same ten.
 | Hickory Ridge | 100,000 | 50,000 | Cuckoos | 40,000 | 9 years |
 | Old Forest | 1,200,000 | 600,000 | Crows | 400,000 | 14 years |
 
-- **Appetites.** The birds eat 160% of what's usual at a peak. That falls in even steps to 40% halfway
-  to the next, and rises again. In the first game, all four kinds peak in 1814.
+- **Appetites.** The birds eat 160% of what's usual at a peak. That falls in even steps to 40%
+  halfway to the next, and rises again. The cuckoos' trough lasts two years. In the first game, all
+  four kinds peak in 1814.
 - **Booms.** When more than twice the usual appetite emerge in a wood, the excess is a glut. In the
   twelve years after, 20%, 60%, 100%, 90%, 80%, 70%, 60%, 50%, 40%, 30%, 20% and 10% of it come back
   as appetite. Booms add up, and are scaled by that year's 40% to 160% too.
@@ -81,7 +83,7 @@ Every game has the same ten.
   hybrid egg. A quarter of those take a year less than their parents' average term, a quarter a year
   more, and the rest that average, which is kept between 2 and 16.
 
-Fractions are rounded down.
+Fractions are rounded down, except that the birds' percentage is rounded up.
 
 ## The rules that it keeps
 
@@ -119,13 +121,24 @@ These are proved, for every call that returns. Each says where its proof stops.
 - **Longer terms lay more.** You get the eggs of all that breed true, in every wood: one each after a
   year underground, and a fifth more for each further year, rounded down for each brood. The game
   goes on until 2024, for as long as there's one egg or nymph.
+- **A commission is met exactly when enough counting survivors emerge in its wood and year, and pays
+  once.** Its wood gains half its starting room in that summer, and at no other time. It's missed
+  just when it isn't met, and its year has come or the game is over. The ten's own figures are only
+  tested.
+- **A wood never holds more than its starting room plus what it has earned so far,** and a burial
+  can't spend eggs that you don't have.
+- **A commission that's on course is met, if you bury this plan and nothing more in that wood.** Its
+  count then stays as it was foreseen through the whole replay, and the game can't die out before its
+  year. That the page forecasts from the same plan and game that it saves is only tested.
+- A plan is said to spoil just those commissions that are on course without it, and not with it. That
+  a ride then stops is only tested.
 - The year of a win is the first summer that a million survive.
-- A burial can't spend eggs that you don't have, and a wood never holds more than it has room for.
 - Habit takes the term of the brood with the most survivors, cut to the years that are left. How it
   fills the woods is only tested.
 
-The rest is only tested too: that forecasts come true, that Take back restores a plan, that each of
-the 252 different games can be won, how tabs share a game, and all that the page shows.
+The rest is only tested too: that the other forecasts come true, that Take back restores a plan,
+that each of the 252 different games can be won, that all ten commissions can be met in the first,
+how tabs share a game, and all that the page shows.
 site/src/model.tests compares generated games with a plain model of the rules, year by year.
 test/listen.mjs listens to the built page in Chromium. The sound's levels were measured, but nobody
 has yet judged it by ear.
@@ -143,8 +156,8 @@ habit.
   slips. When broods of different terms survive the same summer in the same wood, some interbreed,
   and bury hybrid broods of their own on up to three neighboring terms. Those then emerge exactly on
   time too, but they're small and scattered, which makes them easy prey.
-- **Each wood has limited room,** and a bigger wood has hungrier birds. That's the reason to divide a
-  generation. Eggs that aren't buried are lost.
+- **Each wood has limited room,** and a bigger wood has hungrier birds. That and the commissions are
+  the reasons to divide a generation. Eggs that aren't buried are lost.
 - **Nothing is left to chance.** A forecast holds unless you later bury more in that wood.
 - **The game ends in 2024,** or when the last brood is eaten. You can't choose a term that runs past
   the end, though hybrids may be due after it.
@@ -156,8 +169,8 @@ It's all in site/src/.
 
 | | |
 |-|-|
-| The rules | `woods`, `broods`, `birds`, `feast`, `breeding`, `colony`, `dynasty`, `journal`, `summers` |
-| Planning | `plans`, `forecast` |
+| The rules | `woods`, `broods`, `birds`, `feast`, `breeding`, `commissions`, `colony`, `dynasty`, `journal`, `summers` |
+| Planning | `plans`, `forecast`, `standings`, `numerals` |
 | Sound | `score`, `synth`, `wav`, `speaker` |
 | The page's state | `game`, `playback` |
 | Shapes to draw | `scenery`, `flight` |
@@ -165,4 +178,5 @@ It's all in site/src/.
 
 The page uses Stet's look, icons, dialog, tooltips and data_table. It leaves out extra/undo, because
 the saved journal is already the game's history, and lets you take a burial back after a reload. It
-leaves out toasts, because a summer's report and the news of a win should stay on the screen.
+leaves out toasts, because a summer's report, the news of a win and why a ride stopped should stay on
+the screen.
