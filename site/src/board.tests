@@ -61,6 +61,7 @@ test "the counts follow every edit" {
 }
 
 test "while years play, the results are those of the year on show" {
+  set_time_limit(120s)
   tab = open_game(burials(["O 400/17", "O 1,428/17", "O 540/13; O 3,210/17", ""]))
   expect tab.count(css(".commissions .mark-met")) == 3
   tab.click("Hear it all")

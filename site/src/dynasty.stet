@@ -49,6 +49,8 @@ pub spec fn Dynasty.outlook(self, commission: Commission) -> Int? {
   @colonies[Int(commission.wood)].outlook(commission)
 }
 
+pub spec fn Dynasty.flocks(self) -> [Flock] { @colonies.map(it => it.flock) }
+
 // Whether this clutch was buried in that year. Its brood may have emerged since.
 pub spec fn Dynasty.has_raised(self, clutch: Clutch, laid: Year) -> Bool {
   @colonies[Int(clutch.wood)].has_raised(Brood { laid, term: clutch.term, size: clutch.eggs })
@@ -62,7 +64,7 @@ pub fn Dynasty.bury(edit self, clutch: Clutch) -> Bool {
   claim result == (fits and @year + clutch.term <= last_year)
 
   // The eggs that are spent become a brood, in the chosen wood and on the chosen term.
-  claim @year == old @year
+  claim @year == old @year and @flocks() == old @flocks()
   claim if result { @eggs == old @eggs - clutch.eggs } else { identical(self, old self) }
   claim if result {
     @colonies[Int(clutch.wood)].buried == before.buried + [brood]
@@ -86,7 +88,7 @@ pub fn Dynasty.bury(edit self, clutch: Clutch) -> Bool {
 // Eggs don't keep, so any that weren't buried are lost.
 pub fn Dynasty.pass_year(edit self) {
   proved require @year < last_year
-  claim @year == old @year + 1
+  claim @year == old @year + 1 and @flocks() == old @flocks()
   claim every i in 0..@colonies.size { @colonies[i] == (old @colonies)[i].next_year() }
   claim every clutch: Clutch, laid: Year {
     @has_raised(clutch, laid) == old @has_raised(clutch, laid)

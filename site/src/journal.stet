@@ -57,8 +57,9 @@ pub fn Journal.replay(self, until: Int = last_year) -> Dynasty {
 
   var dynasty = Dynasty(@peak_year)
   for clutches in @generations {
-    // This one spares the prover a long search.
+    // These two spare the prover a long search.
     invariant dynasty.eggs > 0 or dynasty.is_over() or dynasty.year >= until
+    invariant every flock in dynasty.flocks() { flock.peak_year == @peak_year }
 
     invariant every play_generation(earlier, plan, _) returned _ {
       every commission: Commission {
@@ -91,7 +92,7 @@ fn play_generation(take dynasty: Dynasty, clutches: [Clutch], until: Int) -> Dyn
   spec earlier = old dynasty
   claim result.year > earlier.year or result.is_over() or result.year >= until
   claim result.eggs > 0 or result.is_over() or result.year >= until
-  claim adds_only(earlier, clutches, result)
+  claim result.flocks() == earlier.flocks() and adds_only(earlier, clutches, result)
   claim if can_bury_all(earlier, clutches) { has_buried_all(result, clutches, earlier.year) }
 
   // It stops at the first summer that has eggs.
@@ -120,6 +121,7 @@ fn play_generation(take dynasty: Dynasty, clutches: [Clutch], until: Int) -> Dyn
 pub fn bury_all(take dynasty: Dynasty, clutches: [Clutch]) -> Dynasty {
   spec earlier = old dynasty
   claim result.year == earlier.year and adds_only(earlier, clutches, result)
+  claim result.flocks() == earlier.flocks()
   claim if can_bury_all(earlier, clutches) { has_buried_all(result, clutches, earlier.year) }
   claim before Dynasty.bury(_, clutch) { clutch == clutches[Dynasty.bury.calls.size] }
   claim every wood: Wood {
@@ -197,6 +199,7 @@ pub spec fn room_in(dynasty: Dynasty, wood: Wood) -> Int {
 }
 
 fn wait_for_eggs(edit dynasty: Dynasty, until: Int) {
+  claim dynasty.flocks() == (old dynasty).flocks()
   claim old dynasty.year <= dynasty.year <= max(until, old dynasty.year)
   claim dynasty.is_over()
     or dynasty.year >= until
