@@ -8,6 +8,14 @@ fortune plays as long silences broken by enormous summers.
 
 It's written in Stet, whose pages are experimental. It has been tried only in Chromium.
 
+## Open questions
+
+- **Should a wood where nothing emerged make the falling call?** It doesn't. The call is in the voice
+  of that wood's cicadas, and the brief says that only broods above ground are heard. So that kind of
+  miss, which is a common one, can only be read. To hear it would take an exception to the brief.
+- **Should a brood that was all eaten make it?** It does, since the call comes "however many
+  survived", and the brood was above ground that summer.
+
 ## Playing
 
 Divide each generation's eggs among four woods. In each wood's chart, pick a term of 1 to 17 years.
@@ -60,6 +68,20 @@ Every game has the same ten.
   that its report can be read even if nothing emerged. The saved chorus has no such pause.
 - A game that was saved before there were commissions keeps its history, and gets those that it met.
   Only if it was edited by hand, to ask for more room than there was, may that clutch now be buried.
+
+### The closing call
+
+The cicadas close a commission's year with three rising notes if the report says that it's met, and
+two falling notes if it's missed, however many survived.
+
+- The largest brood that emerged in the commission's wood makes it, in its own voice, from where that
+  wood is drawn. **If none emerged there, there's no call,** even if other woods are singing.
+- It comes once, after the birds have eaten and the chorus has faded, and is as strong after any
+  summer. It adds 1.3 seconds to the year, which stays on show until it's done, even with the sound
+  off.
+- It's part of the summer's sound. So it's there after Bury, on a ride, in Hear it all and in the
+  saved chorus, and Skip and the Sound button silence it. Opening the page plays nothing.
+- A year that has no call sounds just as it did before there were any.
 
 ## The figures
 
