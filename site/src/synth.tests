@@ -1,4 +1,9 @@
+import codec
+import sha256
 import ./broods { Brood, Term }
+import ./dynasty { Clutch }
+import ./helpers { burials }
+import ./journal { Journal }
 
 fn swarm(wood: Wood, term: Term, eaten: u32, survivors: u32) -> Swarm {
   brood = Brood { laid: 1900 - term, term, size: Int(eaten) + survivors }
@@ -105,4 +110,28 @@ test "the orchard is on the left and the forest on the right" {
 test "a longer term sings deeper" {
   expect score.hertz(swarm(:forest, 17, 0, 9)) == 110.0
   expect score.hertz(swarm(:forest, 7, 0, 9)) == 220.0
+}
+
+// Any change to any sample changes this.
+fn fingerprint(samples: [F32]) -> Text {
+  var bytes = List<u8>()
+  for sample in samples { bytes.put_le32(sample.bits()) }
+
+  codec.hex(sha256.sha256(bytes)[..8])
+}
+
+fn summer_in(year: Int, generations: List<List<Clutch>>) -> Summer {
+  summers.summer_of(Journal { generations }.replay(), year)
+}
+
+// These were recorded before there were closing calls.
+test "a year that has no commission sounds as it always has, sample for sample" {
+  (year, generations, expected) = each(
+    (1819, burials(["O 400/17"]), "f8d2140805446763"),
+    (1837, burials(["O 400/17", "O 1,428/17"]), "6ec6ccf4572489f4"),
+    (1851, helpers.generations_to_hybrids(), "fef546a48c6ece0f"),
+    (1933, helpers.perfect_game(), "72e27905706c280d"),
+  )
+  recording = record(summer_in(year, generations))
+  expect fingerprint(recording.left + recording.right) == expected
 }
