@@ -1,0 +1,74 @@
+import ./broods { first_year }
+import ./dynasty { Clutch }
+import ./helpers { burials }
+import ./journal { Journal }
+
+// Each of a game's calls, in order.
+fn calls_in(generations: List<List<Clutch>>) -> List<Text> {
+  dynasty = Journal { generations }.replay()
+  var heard = List<Text>()
+  for year in first_year..=dynasty.year {
+    call = call_for(summers.summer_of(dynasty, year)) else continue
+    heard.push("{year} {call.tune.name} {call.caller.wood.name}")
+  }
+
+  heard
+}
+
+fn last_call(generations: [Str]) -> ClosingCall? {
+  dynasty = Journal { generations: burials(generations) }.replay()
+  call_for(summers.summer_of(dynasty, dynasty.year))
+}
+
+test "the call rises for 150 survivors of 150, and falls for 149" {
+  expect calls_in(burials(["O 210/17"])) == ["1820 rising orchard"]
+  expect calls_in(burials(["O 209/17"])) == ["1820 falling orchard"]
+}
+
+test "a year that has no commission has no call" {
+  expect calls_in(burials(["O 400/17", "O 1,428/17"])) == ["1820 rising orchard"]
+}
+
+test "the call goes by the survivors that count" {
+  expect calls_in(burials(["O 400/17", "O 1,428/8", "O 1,000/12", "O 2,000/10"]))
+    == ["1820 rising orchard", "1850 rising orchard"]
+  expect calls_in(burials(["O 400/17", "O 1,428/8", "O 1,000/13", "O 2,000/9"]))
+    == ["1820 rising orchard", "1850 falling orchard"]
+
+  // Neither of these two broods would be enough alone.
+  expect last_call(["O 400/17", "O 700/13; O 728/17", "O 250/17", "O 350/13"])?.tune == :rising
+}
+
+test "each commission has its own call" {
+  expect calls_in(burials(["O 400/17", "O 1,428/17", "O 540/13; O 900/17", ""]))
+    == ["1820 rising orchard", "1850 rising orchard", "1854 falling orchard"]
+}
+
+test "the game that meets all ten has ten rising calls" {
+  expect calls_in(helpers.perfect_game()) == [
+    "1820 rising orchard",
+    "1850 rising orchard",
+    "1854 rising orchard",
+    "1891 rising creek",
+    "1900 rising creek",
+    "1945 rising creek",
+    "1952 rising ridge",
+    "1993 rising ridge",
+    "2001 rising forest",
+    "2024 rising forest",
+  ]
+}
+
+test "a brood that's all eaten still makes the falling call" {
+  expect calls_in(burials(["O 1/17"])) == ["1820 falling orchard"]
+}
+
+test "a wood where nothing emerged makes no call, whether or not another wood sings" {
+  expect calls_in(burials(["O 400/16", "O 1,000/5"])).is_empty()
+  expect calls_in(burials(["W 400/17"])).is_empty()
+}
+
+test "the largest brood in the commission's wood makes the call" {
+  caller = last_call(["O 40/17; O 90/17; O 70/17; W 200/17"])?.caller else panic("no call")
+  expect caller.wood == :orchard and caller.emergence.brood.size == 90
+}
