@@ -26,6 +26,7 @@ test "a number that's still being typed counts when the eggs are buried" {
 }
 
 test "a ride that's stopped hands over the next generation" {
+  set_time_limit(120s)
   tab = open_game([])
   tab.click("Let it ride")
   wait(6s)

@@ -18,6 +18,38 @@ pub QuietSpeaker is Speaker {
   fn stop(edit self) { @sounds = 0 }
 }
 
+// The stretches of sound that have silence on both sides, in the last second and a half.
+pub fn last_notes(samples: [F32]) -> List<List<F32>> {
+  gap = 400
+  var notes = List<List<F32>>(), start: Int? = none, quiet = 0
+  for at in max(samples.size - 66_150, 0)..samples.size {
+    if samples[at] != 0.0 and quiet >= gap { start = at }
+    quiet = if samples[at] == 0.0 { quiet + 1 } else { 0 }
+    if quiet == gap and start is some(first) { notes.push(samples[first..=at - gap]) }
+  }
+
+  notes
+}
+
+// How often the wave rises through zero, which goes up with its pitch.
+fn crossing_rate(note: [F32]) -> F64 {
+  var crossings = 0
+  for at in 1..note.size {
+    if note[at - 1] < 0.0 and note[at] >= 0.0 { crossings += 1 }
+  }
+
+  F64(crossings) / F64(note.size)
+}
+
+// Tells from the samples alone which call they end with. Each step has to be about a tone or more.
+pub fn call_heard(samples: [F32]) -> Text {
+  match last_notes(samples).map(it => crossing_rate(it)) {
+    [low, middle, high] if 1.1 * low < middle and 1.1 * middle < high => "rising"
+    [high, low] if high > 1.1 * low => "falling"
+    else => "none"
+  }
+}
+
 pub fn text_of(tab: BrowserTab, selector: Str) -> Text { tab.texts(css(selector)).join(" | ") }
 
 pub fn standings_in(tab: BrowserTab) -> List<Text> { tab.texts(css(".commissions .standing")) }

@@ -3,6 +3,7 @@
 import storage
 import worker
 import ./broods { first_year }
+import ./closing
 import ./commissions { Commission }
 import ./game
 import ./score
@@ -95,7 +96,9 @@ fn play_year(year: Int) {
 
 // A silent year would pass too soon for a commission's result to be read.
 fn time_on_show(shown_summer: Summer) -> Duration {
-  sung = Duration.from_ms((1000.0 * score.seconds(shown_summer)).round().to_int_clamped(0))
+  call_seconds = if closing.call_for(shown_summer) is none { 0.0 } else { score.closing_seconds }
+  seconds = score.seconds(shown_summer) + call_seconds
+  sung = Duration.from_ms((1000.0 * seconds).round().to_int_clamped(0))
   if Commission.all.any(it => it.year == shown_summer.year) { max(sung, 2s) } else { sung }
 }
 

@@ -6,6 +6,7 @@ import ./journal { Journal }
 with test_tabs, Speaker = QuietSpeaker {}
 
 // The seconds that each sound lasted, which tell how many sang: 2.01 for 400, and 1.89 for 250.
+// A closing call adds 1.3, so the 400 of 1820 last 3.31.
 fn heard() -> List<Text> {
   Speaker.play.calls.map(it => (F64(it.args.recording.left.size) / 44_100.0).to_fixed(2))
 }
@@ -19,7 +20,7 @@ test "sixteen years pass in silence, and the seventeenth is heard" {
   wait(100ms)
   expect text_of(tab, "#nymphs") == "0" and text_of(tab, "#record") == "340"
   wait(1m)
-  expect heard() == ["2.01"] and tab.is_enabled("Bury 1,428 eggs")
+  expect heard() == ["3.31"] and tab.is_enabled("Bury 1,428 eggs")
 }
 
 test "a brood that's still underground isn't heard with one that has emerged" {
@@ -36,7 +37,7 @@ test "a double click buries one generation, and the plan is locked while it play
   tab.double_click("Bury 400 eggs")
   expect tab.is_disabled(css("#bury")) and tab.is_disabled("Eggs in Orchard")
   wait(1m)
-  expect heard() == ["2.01"]
+  expect heard() == ["3.31"]
 }
 
 test "skipping cuts the sound short, and gives the same eggs" {
@@ -80,7 +81,7 @@ test "hearing it all plays each summer again, and keeps the plan that was being 
   tab.click("Hear it all")
   expect text_of(tab, "#year") == "1804" and text_of(tab, "#record") == "0"
   wait(1m)
-  expect heard() == ["2.01", "2.03", "2.40"]
+  expect heard() == ["3.31", "2.03", "2.40"]
   expect text_of(tab, "#year") == "1837" and tab.is_checked("5 years in Orchard")
 }
 
@@ -131,7 +132,7 @@ test "a summer plays on when another tab only buries its eggs" {
   wait(1s)
   expect Speaker.sounds == 1 and text_of(tab, "#year") == "1820"
   wait(1m)
-  expect heard() == ["2.01", "2.03", "2.40"]
+  expect heard() == ["3.31", "2.03", "2.40"]
 }
 
 test "a summer isn't played if another tab takes it back or mutes it while it's recorded" {
@@ -163,7 +164,7 @@ test "hybrids are heard when they emerge" {
   wait(1m)
 
   // The last three are summers of 75, 150 and 75.
-  expect heard() == ["2.01", "2.03", "2.40", "1.62", "1.77", "1.62"]
+  expect heard() == ["3.31", "2.03", "2.40", "1.62", "1.77", "1.62"]
 }
 
 // The page's JavaScript may round a sine differently from this test's native code.

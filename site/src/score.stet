@@ -1,9 +1,15 @@
 // How a summer turns into music: how long it lasts, and each brood's note and loudness.
 import ./broods { Emergence, longest_term }
+import ./closing { Tune }
 import ./summers { Summer, Swarm }
 import ./woods { Wood }
 
 pub const silent_year_seconds = 0.16
+
+// A closing call follows the chorus. It has a rest at each end, which sets it apart, and lets a
+// speaker that started late finish the last note.
+pub const closing_seconds = 1.3
+const closing_rest_seconds = 0.14
 
 const lowest_hertz = 110.0
 
@@ -39,6 +45,20 @@ pub fn meal_eaten(progress: F64) -> F64 { ease(0.35, 0.7, progress) }
 pub fn loudness(emergence: Emergence, progress: F64) -> F64 {
   size = magnitude(F64(emergence.brood.size) - F64(emergence.eaten) * meal_eaten(progress))
   (0.4 * size + 0.34 * size.powi(4)) * ease(0.0, 0.22, progress) * ease(1.0, 0.75, progress)
+}
+
+// A closing call's notes, in semitones above its brood's own.
+pub table notes(tune: Tune) -> List<Int> {
+  :rising  => [0, 4, 7]
+  :falling => [7, 0]
+}
+
+// How loud one of a tune's notes is, `time` seconds into the call. They take turns, and each fades
+// in and out, so that it doesn't click.
+pub fn note_loudness(tune: Tune, index: Int, time: F64) -> F64 {
+  length = (closing_seconds - 2.0 * closing_rest_seconds) / F64(notes(tune).size)
+  progress = (time - closing_rest_seconds) / length - F64(index)
+  0.6 * ease(0.0, 0.12, progress) * ease(0.9, 0.65, progress)
 }
 
 // Goes smoothly from 0 to 1, as `at` goes from `start` to `end`.

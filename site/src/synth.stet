@@ -1,7 +1,9 @@
 // Makes a summer's sound, sample by sample. Each brood is a few singers who can be told apart, over
-// the hiss of a crowd who can't. Nothing else makes any sound.
+// the hiss of a crowd who can't. One of them may close the year with a call. Nothing else makes any
+// sound.
 import math { pi, tau }
 import random { Rng }
+import ./closing { ClosingCall }
 import ./score { ease }
 import ./summers { Summer, Swarm }
 import ./woods { Wood }
@@ -25,17 +27,22 @@ pub fn record(summer: Summer) -> Recording {
 
   claim Recording.add_brood.calls.size == summer.swarms.size
 
-  blocks = (score.seconds(summer) * F64(sample_rate)).to_int_clamped(0) / block_size
-  silence = List.filled(blocks * block_size, F32(0.0))
+  silence = List.filled(samples_in(score.seconds(summer)), F32(0.0))
   var recording = Recording { left: silence, right: silence }
   var rng = random.new(summer.year)
   for swarm in summer.swarms { recording.add_brood(swarm, edit rng) }
+  if closing.call_for(summer) is some(call) { recording.close_with(call, edit rng) }
 
   Recording { left: recording.left.map(soften), right: recording.right.map(soften) }
 }
 
 spec fn is_silent(samples: [F32]) -> Bool {
   every sample in samples { sample == 0.0 }
+}
+
+// This is rounded down to whole blocks.
+fn samples_in(seconds: F64) -> Int {
+  (seconds * F64(sample_rate)).to_int_clamped(0) / block_size * block_size
 }
 
 // Bends the loudest peaks, so that no sample reaches the limit of 1 and crackles.
@@ -50,6 +57,24 @@ fn Recording.add_brood(edit self, swarm: Swarm, edit rng: Rng) {
     loudness = score.loudness(swarm.emergence, F64(start) / F64(@left.size))
     for edit singer in singers { singer.sing(edit self, start, loudness / F64(count).sqrt()) }
     for edit crowd in crowds { crowd.hiss(edit self, start, loudness * size * size) }
+  }
+}
+
+// One singer calls alone once the chorus is over, so that no summer can drown it out.
+fn Recording.close_with(edit self, call: ClosingCall, edit rng: Rng) {
+  (chorus_end, length) = (@left.size, samples_in(score.closing_seconds))
+  @left.grow_by(length, 0.0)
+  @right.grow_by(length, 0.0)
+
+  // It sits in the middle of its wood's plot, and so is further to one side than the chorus.
+  pan = (F64(Int(call.caller.wood)) + 0.5) / F64(Wood.all.size)
+  var singer = Singer { ..Singer(call.caller, edit rng), pan }
+  for index, semitones in score.notes(call.tune) {
+    bend = (F64(semitones) / 12.0).exp2()
+    for offset in 0..length by block_size {
+      level = score.note_loudness(call.tune, index, F64(offset) * sample_seconds)
+      singer.buzz(edit self, chorus_end + offset, level * singer.rasp(chorus_end + offset), bend)
+    }
   }
 }
 
@@ -96,9 +121,18 @@ fn Singer.new(swarm: Swarm, edit rng: Rng) -> Singer {
 fn Singer.sing(edit self, edit recording: Recording, start: Int, loudness: F64) {
   time = F64(start) * sample_seconds
   call = (time / @call_seconds + @head_start).floor_mod(1.0)
-  rasp = 0.7 + 0.3 * (tau * @rasp_hertz * time).sin()
-  level = loudness * rasp * ease(0.0, 0.15, call) * ease(0.95, 0.78, call)
-  step = @hertz * sample_seconds * (1.0 - 0.25 * ease(0.72, 0.98, call))
+  level = loudness * @rasp(start) * ease(0.0, 0.15, call) * ease(0.95, 0.78, call)
+  @buzz(edit recording, start, level, 1.0 - 0.25 * ease(0.72, 0.98, call))
+}
+
+fn Singer.rasp(self, start: Int) -> F64 {
+  time = F64(start) * sample_seconds
+  0.7 + 0.3 * (tau * @rasp_hertz * time).sin()
+}
+
+// Adds one block of the singer's voice, at `bend` times its own pitch.
+fn Singer.buzz(edit self, edit recording: Recording, start: Int, level: F64, bend: F64) {
+  step = @hertz * sample_seconds * bend
   for at in start..start + block_size {
     @phase += step
     if @phase >= 1.0 { @phase -= 1.0 }

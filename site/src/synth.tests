@@ -1,16 +1,19 @@
 import codec
 import sha256
 import ./broods { Brood, Term }
+import ./commissions { Commission }
 import ./dynasty { Clutch }
-import ./helpers { burials }
+import ./feast { Count }
+import ./helpers { burials, call_heard, last_notes }
 import ./journal { Journal }
 
 fn swarm(wood: Wood, term: Term, eaten: u32, survivors: u32) -> Swarm {
-  brood = Brood { laid: 1900 - term, term, size: Int(eaten) + survivors }
-  Swarm { wood, emergence: brood.emerge(1900, eaten) }
+  brood = Brood { laid: 1901 - term, term, size: Int(eaten) + survivors }
+  Swarm { wood, emergence: brood.emerge(1901, eaten) }
 }
 
-fn sound_of(swarms: List<Swarm>) -> Recording { record(Summer { year: 1900, swarms }) }
+// There's no commission in 1901, so this is just a chorus.
+fn sound_of(swarms: List<Swarm>) -> Recording { record(Summer { year: 1901, swarms }) }
 
 fn volume(samples: [F32]) -> F64 {
   (math.sum_of(samples, it => F64(it) * F64(it)) / F64(samples.size)).sqrt()
@@ -34,7 +37,7 @@ test "each tenfold of cicadas is louder and lasts longer" {
 test "a brood of 400 is at least twice as strong as that" {
   emergence = Brood { laid: 1803, term: 17, size: 400 }.emerge(1820, 60)
   recording = record(Summer { year: 1820, swarms: [Swarm { wood: :orchard, emergence }] })
-  expect volume(recording.left) >= 2.0 * 0.0246
+  expect volume(recording.left[..88_608]) >= 2.0 * 0.0246  // This leaves out the closing call.
 }
 
 test "each doubling of a brood is louder, from 400 to the largest that a wood can hold" {
@@ -57,8 +60,8 @@ test "whichever of a summer's broods is the one to survive sings on after the me
   spared = each(0..=5)
   woods: List<Wood> = [:orchard, :orchard, :creek, :ridge, :forest]
   swarms = List.filled_by(woods.size, at => {
-    brood = Brood { laid: 1883 + at, term: 17 - at, size: 100, is_hybrid: at == 1 }
-    Swarm { wood: woods[at], emergence: brood.emerge(1900, if at == spared { 0 } else { 100 }) }
+    brood = Brood { laid: 1884 + at, term: 17 - at, size: 100, is_hybrid: at == 1 }
+    Swarm { wood: woods[at], emergence: brood.emerge(1901, if at == spared { 0 } else { 100 }) }
   })
 
   samples = sound_of(swarms).left
@@ -134,4 +137,73 @@ test "a year that has no commission sounds as it always has, sample for sample" 
   )
   recording = record(summer_in(year, generations))
   expect fingerprint(recording.left + recording.right) == expected
+}
+
+test "a commission's chorus is as it always was, and its call adds under a second and a half" {
+  (year, generations, size, expected) = each(
+    (1820, burials(["O 400/17"]), 88_608, "4d6dba2da80465cc"),
+    (2024, helpers.perfect_game(), 262_656, "03e2e7ce47f9a6ed"),
+  )
+  recording = record(summer_in(year, generations))
+  expect fingerprint(recording.left[..size] + recording.right[..size]) == expected
+  expect call_heard(recording.left[size..]) == "rising" and recording.left.size - size <= 66_150
+}
+
+test "a commission that's missed sounds as it did before, if nothing emerged in its wood" {
+  expect volume(record(summer_in(1820, burials(["O 400/16", "O 1,000/5"]))).left) == 0.0
+  elsewhere = record(summer_in(1820, burials(["W 400/17"]))).left
+  expect elsewhere.size == 88_608 and call_heard(elsewhere) == "none"
+}
+
+fn sound_for(commission: Commission, term: Term, size: Count, survivors: Count) -> Recording {
+  brood = Brood { laid: commission.year - term, term, size }
+  emergence = brood.emerge(commission.year, size - survivors)
+  record(Summer { year: commission.year, swarms: [Swarm { wood: commission.wood, emergence }] })
+}
+
+test "each call has its notes, is on its wood's side, and neither clips nor clicks" {
+  set_time_limit(120s)
+  commission = Commission.all[each(0..10)]
+  (survivors, tune) = each((commission.wanted, "rising"), (0, "falling"))
+  recording = sound_for(commission, 17, max(survivors, 1), survivors)
+  (near, far) = match commission.wood {
+    :orchard | :creek => (recording.left, recording.right)
+    :ridge | :forest => (recording.right, recording.left)
+  }
+
+  expect call_heard(near) == tune and call_heard(far) == tune
+  far_notes = last_notes(far)
+  for index, note in last_notes(near) {
+    expect volume(note) > 1.5 * volume(far_notes[index])
+    expect note.all(it => it.abs() < 0.8)
+    expect (note[..32] + note[note.size - 32..]).all(it => it.abs() < 0.005)
+  }
+}
+
+test "the call is in the voice of its wood's brood, whatever its term" {
+  (commission, term, hertz) = each(
+    (Commission.ninth, 17, 110.0),
+    (Commission.ninth, 7, 220.0),
+    (Commission.first, 17, 277.2),
+    (Commission.first, 1, 880.0),
+  )
+  samples = sound_for(commission, term, 100, 40).left
+  expect call_heard(samples) == "falling"
+
+  // The falling call ends on the brood's own note. A singer is a little off it, so this is brief.
+  note = last_notes(samples)[1][6000..8205]
+  expect strength_at(hertz, note) > 5.0 * strength_at(1.5 * hertz, note)
+}
+
+test "the call stands out after the smallest summer and the largest" {
+  smallest = record(summer_in(1820, burials(["O 1/17"]))).left
+  chorus = volume(smallest[..smallest.size - 57_330])
+  expect last_notes(smallest).all(it => volume(it) > 10.0 * chorus)
+
+  // Each note is about as strong as that whole chorus was, and has silence around it.
+  summer = summer_in(2024, helpers.perfect_game())
+  largest = record(summer).right
+  expect summer.emerged() == 2_043_750 and call_heard(largest) == "rising"
+  expect last_notes(largest).all(it => volume(it) > 0.7 * volume(largest[..262_656]))
+  expect largest.all(it => it.abs() < 0.95)
 }
