@@ -8,6 +8,7 @@ test "the rules open and close" {
   tab.click("Rules")
   expect tab.is_visible("Advice to a young investor")
   expect tab.has_text(css(".rules"), "from broods that you buried for 10 years or more")
+  expect tab.has_text(css(".rules"), "three rising notes if it's met, or two falling notes")
   tab.click("Back to the woods")
   expect not tab.is_visible("Advice to a young investor")
 }
