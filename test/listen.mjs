@@ -58,6 +58,19 @@ function installEar() {
     });
     return heard;
   };
+
+  // The left side's greatest strength (RMS), from now until the years have stopped playing, and for
+  // long enough after that to hear a call that ran on.
+  window.loudestToTheEnd = async () => {
+    let most = 0, end;
+    await until("the last year's end", () => {
+      most = Math.max(most, energy(channels[0]) / channels[0].fftSize);
+      if (document.querySelector("#bury").disabled) return false;
+      end ??= context.currentTime + 2.5;
+      return context.currentTime > end;
+    });
+    return Math.sqrt(most);
+  };
 }
 
 // Runs in the page: buries the first eggs, and presses some buttons once they start to sing.
@@ -67,6 +80,15 @@ async function interruptSummer(labels) {
   const year = await yearOfNextSound();
   for (const label of labels) await click(label);
   return { year, ...(await listen()) };
+}
+
+// Runs in the page: meets the first commission, and presses some buttons before its call is due.
+async function hearFirstCall(labels) {
+  await click("Bury 400 eggs");
+  await yearOfNextSound();
+  for (const label of labels) await click(label);
+  if (labels.length > 0) await listen(); // This lets the sound that's on its way pass.
+  return loudestToTheEnd();
 }
 
 // Runs in the page: plays all 221 years by habit, and has Chromium decode the saved chorus.
@@ -102,6 +124,11 @@ await withPage(process.env.SITE, installEar, async (inNewGame) => {
     const heard = await inNewGame(interruptSummer, labels);
     assert.deepEqual(heard, { year: "1808", left: 0, right: 0 }, `${labels[0]} silences a summer`);
   }
+
+  // That summer's chorus stays under 0.09, and its call reaches 0.22.
+  const call = await inNewGame(hearFirstCall, []);
+  assert.ok(call > 0.16, `the call is heard over the chorus before it: ${call}`);
+  assert.equal(await inNewGame(hearFirstCall, ["Skip"]), 0, "Skip silences the call");
 
   assert.deepEqual(await inNewGame(saveWholeChorus), { channels: 2, summers: 13 });
 });

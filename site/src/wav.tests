@@ -34,6 +34,23 @@ test "the chorus has each year's own sound, sample for sample, and nothing more"
   expect file.size == at and file.le32(4) == u32(at - 8) and file.le32(40) == u32(at - 44)
 }
 
+test "the chorus has each commission's call at the end of its year, and no other" {
+  generations = helpers.burials(["O 400/17", "O 1,428/17", "O 540/13; O 900/17", ""])
+  dynasty = Journal { generations }.replay()
+  file = chorus(dynasty)
+  left = file[44..].chunks(4).map(it => F32(i16.wrap(it.le16(0) else panic("cut off"))))
+
+  var heard = List<Text>(), start = 0
+  for year in 1804..=1854 {
+    end = start + synth.record(summers.summer_of(dynasty, year)).left.size
+    call = helpers.call_heard(left[start..end])
+    if call != "none" { heard.push("{year} {call}") }
+    start = end
+  }
+
+  expect heard == ["1820 rising", "1850 rising", "1854 falling"] and start == left.size
+}
+
 test "the header says that it's plain 16-bit stereo at 44,100 samples a second" {
   bytes = header(1000)
   expect bytes.size == 44 and bytes.starts_with("RIFF")

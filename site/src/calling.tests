@@ -1,0 +1,76 @@
+// When the page plays a closing call, and when it doesn't.
+import test_tabs { becomes_true, wait }
+import ./helpers { QuietSpeaker, burials, call_heard, open_game, standings_in, text_of }
+import ./speaker { Speaker }
+
+with test_tabs, Speaker = QuietSpeaker {}
+
+// How each sound that was started ends.
+fn endings() -> List<Text> {
+  Speaker.play.calls.map(it => call_heard(it.args.recording.left))
+}
+
+test "a burial's call follows its result, and changes when it's taken back and made again" {
+  tab = open_game([])
+  tab.type("Share of the eggs for Orchard", "210")
+  tab.click("Bury 210 eggs")
+  wait(10s)
+  expect endings() == ["rising"] and standings_in(tab)[0] == "Met with 150"
+
+  tab.click("Take back")
+  tab.type("Share of the eggs for Orchard", "209")
+  tab.click("Bury 209 eggs")
+  wait(10s)
+  expect endings() == ["rising", "falling"] and standings_in(tab)[0] == "Missed with 149"
+}
+
+test "the year stays on show, and sounding, until its call is done" {
+  tab = open_game(burials(["O 400/17", "O 1,428/17"]))
+  tab.click("Hear it all")
+
+  // The summer of 1820 starts at 2,570 ms, and its recording lasts 3,309.
+  wait(5875ms)
+  expect text_of(tab, "#year") == "1820" and Speaker.sounds == 1
+  wait(10ms)
+  expect text_of(tab, "#year") == "1821" and Speaker.sounds == 0
+}
+
+test "a ride has the calls" {
+  tab = open_game([])
+  tab.click("Let it ride")
+  expect becomes_true(30s, () => text_of(tab, "#year") == "1855")
+
+  // Nothing emerges in 1850, so that miss has no call.
+  expect endings() == ["rising", "none", "rising"]
+}
+
+test "opening the page plays nothing, and hearing it all plays each call once" {
+  tab = open_game(burials(["O 400/17", "O 1,428/17", "O 540/13; O 900/17", ""]))
+  wait(10s)
+  expect endings().is_empty() and text_of(tab, "#year") == "1854"
+  expect text_of(tab, ".result") == "Orchard commission: missed with 315 of 600."
+  tab.click("Hear it all")
+  wait(1m)
+  expect endings() == ["rising", "none", "rising", "falling"]
+}
+
+test "Skip and Sound silence a call, before it starts or in the middle of it" {
+  tab = open_game([])
+  tab.click("Bury 400 eggs")
+
+  // The birds are eating at the first of these, and the second note is sounding at the other.
+  wait(each(3600ms, 5200ms))
+  expect Speaker.sounds == 1
+  tab.click(each("Skip", "Sound"))
+  expect Speaker.sounds == 0
+  wait(10s)
+  expect Speaker.play.calls.size == 1 and standings_in(tab)[0] == "Met with 340"
+}
+
+test "with the sound off, a commission is met in silence" {
+  tab = open_game([])
+  tab.click("Sound")
+  tab.click("Bury 400 eggs")
+  wait(10s)
+  expect endings().is_empty() and standings_in(tab)[0] == "Met with 340"
+}
