@@ -123,8 +123,9 @@ These are proved, for every call that returns. Each says where its proof stops.
   and neither is negative. A summer has each brood that emerged in its year, hybrids too, just once,
   and the list of summers misses none. Showing them in the report and the ledger is only tested.
 - **Only broods above ground are heard,** in three parts.
-  - A recording mixes in each of its summer's broods once, and with none it's pure silence. That a
-    brood makes a sound, and which, is only tested.
+  - A recording mixes in each of its summer's broods once, and with none it's pure silence. A
+    closing call is given to one of those broods. That a brood makes a sound, and which, is only
+    tested.
   - The page starts a sound only while sound is on, and only the one that it got back when it asked
     to record the summer on show. It tells the speaker to stop at the year's end and on Skip. No
     other code can tell it to play. The worker that records, cutting a summer short in any other
@@ -152,6 +153,13 @@ These are proved, for every call that returns. Each says where its proof stops.
 - **A commission that's on course is met, if you bury this plan and nothing more in that wood.** Its
   count then stays as it was foreseen through the whole replay, and the game can't die out before its
   year. That the page forecasts from the same plan and game that it saves is only tested.
+- **A rising call is only for a commission that's met, and a falling call only for one that's
+  missed.** A recording gets one call just when a brood emerged in a commission's wood and year, so
+  every commission that's met has one. The rising tune has three notes that go up, and the falling
+  one two that go down. Turning a tune into sound, with its voice, side, strength and length, is only
+  tested, and so is keeping the year on show for it.
+- **A year that has no commission gets no call.** That it sounds exactly as it did before is only
+  tested, sample for sample, on four years that were recorded before there were calls.
 - A plan is said to spoil just those commissions that are on course without it, and not with it. That
   a ride then stops is only tested.
 - The year of a win is the first summer that a million survive.
@@ -193,7 +201,7 @@ It's all in site/src/.
 |-|-|
 | The rules | `woods`, `broods`, `birds`, `feast`, `breeding`, `commissions`, `colony`, `dynasty`, `journal`, `summers` |
 | Planning | `plans`, `forecast`, `standings`, `numerals` |
-| Sound | `score`, `synth`, `wav`, `speaker` |
+| Sound | `closing`, `score`, `synth`, `wav`, `speaker` |
 | The page's state | `game`, `playback` |
 | Shapes to draw | `scenery`, `flight` |
 | Views | the rest, starting from `app` |

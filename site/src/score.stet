@@ -53,6 +53,11 @@ pub table notes(tune: Tune) -> List<Int> {
   :falling => [7, 0]
 }
 
+pub proof fn tunes_rise_and_fall() {
+  claim notes(:rising) is [low, middle, high] and low < middle < high
+  claim notes(:falling) is [high, low] and high > low
+}
+
 // How loud one of a tune's notes is, `time` seconds into the call. They take turns, and each fades
 // in and out, so that it doesn't click.
 pub fn note_loudness(tune: Tune, index: Int, time: F64) -> F64 {

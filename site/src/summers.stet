@@ -37,7 +37,7 @@ pub fn summer_of(dynasty: Dynasty, year: Int) -> Summer {
   Summer { year, swarms }
 }
 
-spec fn emerged_in(swarms: [Swarm], wood: Wood) -> [Emergence] {
+pub spec fn emerged_in(swarms: [Swarm], wood: Wood) -> [Emergence] {
   swarms.filter(it => it.wood == wood).map(it => it.emergence)
 }
 

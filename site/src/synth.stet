@@ -4,6 +4,7 @@
 import math { pi, tau }
 import random { Rng }
 import ./closing { ClosingCall }
+import ./commissions { Commission }
 import ./score { ease }
 import ./summers { Summer, Swarm }
 import ./woods { Wood }
@@ -26,6 +27,16 @@ pub fn record(summer: Summer) -> Recording {
   }
 
   claim Recording.add_brood.calls.size == summer.swarms.size
+
+  // The summer's own call comes after them, once, and a year that has no commission gets none.
+  claim before Recording.close_with(_, call, _) {
+    closing.call_for(summer) == some(call) and Recording.add_brood.calls.size == summer.swarms.size
+  }
+
+  claim Recording.close_with.calls.size == if closing.call_for(summer) is none { 0 } else { 1 }
+  claim if every commission: Commission { commission.year != summer.year } {
+    Recording.close_with never called
+  }
 
   silence = List.filled(samples_in(score.seconds(summer)), F32(0.0))
   var recording = Recording { left: silence, right: silence }
