@@ -109,66 +109,77 @@ Fractions are rounded down, except that the birds' percentage is rounded up.
 
 ## The rules that it keeps
 
-These are proved, for every call that returns. Each says where its proof stops.
+These rules are proved, except where one says otherwise. The proofs share four gaps:
 
-- **A brood emerges exactly its chosen number of years after laying.** Buried eggs become a brood in
-  the chosen wood, on the chosen term. Each year, just the broods that are due come up, once each,
-  and the others sleep on unchanged.
+- **The figures.** They take the 400 eggs, each wood's room and usual appetite, and the ten
+  commissions from the code. That those match the tables above is only tested.
+- **The page.** What it shows, what its buttons do, and saving in the browser are only tested.
+- **The sound.** They cover which broods and which tune go into a recording. Making the samples,
+  passing them to the speaker or the WAV file, and how long they play, are only tested.
+- **Crashes.** They say what an answer is, and don't rule out a crash or a hang on the way to it.
+
+### Broods and birds
+
+- **A brood emerges exactly its chosen number of years after laying,** once, in the chosen wood.
+  Until then it sleeps unchanged.
 - **Birds eat no more than their appetite, shared among broods by size.** In each wood they eat their
-  fill or else everything, and each brood's loss is less than one cicada from its exact share. The
-  resident birds want 40% to 160% of what's usual, and there's no boom without a huge summer in the
-  twelve years before. Three years after one, the boom is at least 40% of its excess over twice the
-  usual appetite, rounded down. The exact rhythm, and how large a boom gets, are only tested.
-- **Survivors plus losses equal the number that emerged,** for each brood and in a summer's totals,
-  and neither is negative. A summer has each brood that emerged in its year, hybrids too, just once,
-  and the list of summers misses none. Showing them in the report and the ledger is only tested.
-- **Only broods above ground are heard,** in three parts.
-  - A recording mixes in each of its summer's broods once, and with none it's pure silence. A
-    closing call is given to one of those broods. That a brood makes a sound, and which, is only
-    tested.
-  - The page starts a sound only while sound is on, and only the one that it got back when it asked
-    to record the summer on show. It tells the speaker to stop at the year's end and on Skip. No
-    other code can tell it to play. The worker that records, cutting a summer short in any other
-    way, and that the speaker really starts and stops, are only tested. These proofs rely on Stet's
-    experimental model of a page.
-  - The saved chorus records each year once, in order, from that year's summer. Writing those
-    recordings as bytes is only tested.
-- **A game is what you chose.** Replaying the saved choices takes the generations in order, and
-  buries all of each one that has the eggs, room and years for it. There's no other brood but
-  hybrids, and no summer's eggs are passed over. Saving the choices is only tested.
-- **A plan always fits.** However it's edited, it has the eggs, room and years to be buried in full,
-  in the generation that it was made for. It can be restored exactly from its clutches, though
-  storing those is only tested.
+  fill or else everything, and each brood's loss is less than one cicada from its exact share.
+- **Birds want 40% to 160% of what's usual, plus any boom.** There's no boom without a glut in the
+  twelve years before, and three years after a glut, the boom is at least 40% of it. The exact
+  rhythm, and how large a boom gets, are only tested.
+- **Survivors plus losses equal the number that emerged,** for each brood and each summer, and
+  neither is negative. No brood or summer is left out or counted twice.
 - **Only broods of different terms interbreed,** and at least half of a brood's survivors breed true.
   Each of the others leaves one egg, on up to three neighboring terms. Which terms is only tested.
 - **Longer terms lay more.** You get the eggs of all that breed true, in every wood: one each after a
-  year underground, and a fifth more for each further year, rounded down for each brood. The game
-  goes on until 2024, for as long as there's one egg or nymph.
-- **A commission is met exactly when enough counting survivors emerge in its wood and year, and pays
-  once.** Its wood gains half its starting room in that summer, and at no other time. It's missed
-  just when it isn't met, and its year has come or the game is over. The ten's own figures are only
-  tested.
+  year underground, and a fifth more for each further year, rounded down for each brood.
+
+### Your game
+
+- **A game is what you chose.** Your burials are replayed in order, and each one that fits is buried
+  in full. There's no other brood but hybrids, and you get a turn in every summer that leaves eggs,
+  until the game ends.
+- **A plan always fits.** However you edit it, it has the eggs, room and years to be buried in full,
+  in the generation that it was made for. It can be rebuilt exactly from its woods, terms and eggs.
 - **A wood never holds more than its starting room plus what it has earned so far,** and a burial
   can't spend eggs that you don't have.
-- **A commission that's on course is met, if you bury this plan and nothing more in that wood.** Its
-  count then stays as it was foreseen through the whole replay, and the game can't die out before its
-  year. That the page forecasts from the same plan and game that it saves is only tested.
-- **A rising call is only for a commission that's met, and a falling call only for one that's
-  missed.** A recording gets one call just when a brood emerged in a commission's wood and year, so
-  every commission that's met has one. The rising tune has three notes that go up, and the falling
-  one two that go down. Turning a tune into sound, with its voice, side, strength and length, is only
-  tested, and so is keeping the year on show for it.
-- **A year that has no commission gets no call.** That it sounds exactly as it did before is only
-  tested, sample for sample, on four years that were recorded before there were calls.
-- A plan is said to spoil just those commissions that are on course without it, and not with it. That
-  a ride then stops is only tested.
-- The year of a win is the first summer that a million survive.
-- Habit takes the term of the brood with the most survivors, cut to the years that are left. How it
-  fills the woods is only tested.
+- **Habit takes the term of the brood with the most survivors,** cut to the years that are left. How
+  it fills the woods is only tested.
+- **The game goes on until 2024,** for as long as there's one egg or nymph. The year of a win is the
+  first summer that a million survive.
 
-The rest is only tested too: that the other forecasts come true, that Take back restores a plan,
-that each of the 252 different games can be won, that all ten commissions can be met in the first,
-how tabs share a game, and all that the page shows.
+### Meeting commissions
+
+- **A commission is met exactly when enough survivors count in its wood and year, and pays once.**
+  Its wood gains half its starting room in that summer, and at no other time. One that isn't met is
+  missed when its year comes, or when the game ends.
+- **A commission that's on course is met, if you bury this plan and nothing more in that wood.** Its
+  count is then the one that was forecast, and the game can't die out before its year.
+- **A plan is said to spoil a commission** just when that's on course without the plan, and not with
+  it. That a ride then stops is only tested.
+
+### What you hear
+
+- **Only broods above ground are heard.** A year's recording has each brood that emerged in it, once,
+  and with none it's pure silence. The saved chorus records each year once, in order.
+- **The page starts a sound only while sound is on,** and only the recording that it asked for of the
+  summer on show. It tells the speaker to stop before the next year, and on Skip. These proofs rely on
+  Stet's experimental model of a page. That a sound starts at all, and that the Sound button, a new
+  game or another tab cuts one short, are only tested.
+- **The rising tune is chosen only for a commission that's met, and the falling tune only for one
+  that's missed.** The first has three notes that go up, and the second two that go down. That you
+  then hear those notes, in the wood's voice and from its side, is only tested.
+- **A commission's year gets one call if a brood emerged in its wood, and otherwise none.** One of
+  that wood's broods makes it. So every commission that's met has a call, but a miss may have none.
+- **A year that has no commission sounds as it did before there were calls.** That it gets no call is
+  proved. The rest is tested sample for sample, on four years that were recorded before.
+
+### The other checks
+
+These are only tested too: that the other forecasts come true, that Take back restores a plan, that
+each of the 252 different games can be won, that all ten commissions can be met in the first, and how
+tabs share a game.
+
 site/src/model.tests compares generated games with a plain model of the rules, year by year.
 test/listen.mjs listens to the built page in Chromium. The sound's levels were measured, but nobody
 has yet judged it by ear.
