@@ -66,7 +66,17 @@ pub fn saved_in(tab: BrowserTab) -> Journal {
 }
 
 pub fn open_game(generations: List<List<Clutch>>) -> BrowserTab {
+  load_game(open_blank_tab(), generations)
+}
+
+pub fn open_phone(generations: List<List<Clutch>>) -> BrowserTab {
   tab = open_blank_tab()
+  tab.add_touch_screen()
+  tab.resize(390, 800)
+  load_game(tab, generations)
+}
+
+fn load_game(tab: BrowserTab, generations: List<List<Clutch>>) -> BrowserTab {
   tab.store(:local, "journal", saved_text(generations))
   tab.visit("/")
   tab.set_frame_rate(2)
