@@ -24,22 +24,6 @@ function installEar() {
     return samples.reduce((sum, sample) => sum + sample * sample, 0);
   }
 
-  window.until = async (what, find) => {
-    for (const deadline = Date.now() + 60_000; Date.now() < deadline; ) {
-      const found = find();
-      if (found) return found;
-      await new Promise((resolve) => setTimeout(resolve, 10));
-    }
-    throw new Error(`Waited in vain for ${what}.`);
-  };
-
-  window.click = async (label) => {
-    const matches = (it) => (it.ariaLabel ?? it.textContent).startsWith(label) && !it.disabled;
-    const controls = () => [...document.querySelectorAll("button, input")];
-    (await until(label, () => controls().find(matches))).click();
-    await new Promise((resolve) => requestAnimationFrame(resolve));
-  };
-
   window.yearOfNextSound = async () => {
     await until("a sound", () => channels.some((it) => energy(it) > 0));
     return document.querySelector("#year").textContent;
@@ -115,7 +99,7 @@ async function saveWholeChorus() {
   return { channels: chorus.numberOfChannels, summers };
 }
 
-await withPage(process.env.SITE, installEar, async (inNewGame) => {
+await withPage(process.env.SITE, installEar, async ({ inNewGame }) => {
   const { year, left, right } = await inNewGame(interruptSummer, []);
   assert.equal(year, "1808", "the first sound comes when the brood does");
   assert.ok(left > right && right > 0, `the orchard sings on, to the left: ${left}, ${right}`);

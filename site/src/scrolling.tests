@@ -9,20 +9,21 @@ fn slider_of(wood: Wood) -> Text { "Share of the eggs for {wood.title}" }
 
 fn eggs_shown(tab: BrowserTab) -> List<Text> { Wood.all.map(it => tab.value("Eggs in {it.title}")) }
 
-// Puts a finger `along` the slider, from 0 to 1, and moves it to each of these offsets in turn.
-fn touch(tab: BrowserTab, wood: Wood, along: F64, path: [(F64, F64)]) {
-  slider = slider_of(wood)
-  box = tab.bounding_box(slider)
+// Puts a finger `along` the target, from 0 to 1, and moves it to each of these offsets in turn.
+// They're measured on the screen, so they allow for how far the target has scrolled.
+fn touch(tab: BrowserTab, target: Str, along: F64, path: [(F64, F64)]) {
+  box = tab.bounding_box(target)
   (x, y) = (8.0 + along * (box.width - 16.0), box.height / 2.0)
-  tab.finger_down(slider, x, y)
-  for (right, down) in path { tab.finger_move(slider, x + right, y + down) }
+  tab.finger_down(target, x, y)
+  for (right, down) in path {
+    tab.finger_move(target, x + right, y + down + box.y - tab.bounding_box(target).y)
+  }
 }
 
-// Leaves room to scroll both ways, and returns how far the page has scrolled.
-fn scroll_to(tab: BrowserTab, wood: Wood) -> F64 {
-  tab.scroll_by(css("h1"), 0.0, tab.bounding_box(slider_of(wood)).y - 400.0)
-  wait(1s)
-  scrolled(tab)
+// Leaves room to swipe both ways.
+fn scroll_to(tab: BrowserTab, target: Str) {
+  tab.scroll_by(target, 0.0, 0.0)  // This brings it into view.
+  tab.scroll_by(target, 0.0, tab.bounding_box(target).y - 400.0)
 }
 
 fn scrolled(tab: BrowserTab) -> F64 { -tab.bounding_box(css("main")).y }
@@ -31,11 +32,11 @@ test "a swipe up or down from a slider's middle or its thumb scrolls, and moves 
   set_time_limit(120s)
   wood = each(Wood.all)
   tab = open_phone([])
-  _ = scroll_to(tab, wood)
+  scroll_to(tab, slider_of(wood))
   for along in [0.5, if wood == :orchard { 1.0 } else { 0.0 }] {
     for down in [-150.0, 150.0] {
       before = scrolled(tab)
-      touch(tab, wood, along, [(0.0, down)])
+      touch(tab, slider_of(wood), along, [(0.0, down)])
       tab.finger_up()
       expect (scrolled(tab) - before + down).abs() < 50.0
       expect eggs_shown(tab) == ["400", "0", "0", "0"]
@@ -47,6 +48,49 @@ test "a swipe up or down from a slider's middle or its thumb scrolls, and moves 
   expect text_of(tab, "#payout") == "This plan returns 1,428"
 }
 
+// All that the page says and holds in its fields, and all that it has saved.
+fn everything(tab: BrowserTab) -> (Text, List<Text?>) {
+  (tab.screen(), tab.stored_keys(:local).map(key => tab.stored(:local, key)))
+}
+
+test "no scroll changes a plan, even for a moment, wherever it starts and however it wanders" {
+  set_time_limit(120s)
+
+  // The Orchard is full and has two cycles, so its eggs have nowhere to come from but the others.
+  tab = open_phone(helpers.burials(["O 400/17", "O 1,428/17"]))
+  tab.click("Add a cycle in Orchard")
+  tab.type(slider_of(:creek), "1000")
+  before = everything(tab)
+
+  start = each(
+    slider_of(:ridge),
+    "Share of the eggs for Orchard, cycle 2",
+    "Eggs in Willow Creek",
+    "9 years in Willow Creek",
+    "Add a cycle in Orchard",
+    "Add spare eggs to Willow Creek",
+    "Remove Orchard, cycle 2",
+    "Change every wood's term together",
+    css("#bury"),
+  )
+  inward = if tab.bounding_box(start).x < 195.0 { 1.0 } else { -1.0 }
+  paths: List<List<(F64, F64)>> = [
+    [(0.0, -40.0)],
+    [(60.0, 70.0)],
+    [(64.0, -64.0)],                // This is exactly diagonal.
+    [(9.0, 0.0), (9.0, 90.0)],      // This wobbles first.
+    [(0.0, -60.0), (70.0, -60.0)],  // This turns sideways.
+    [(0.0, 60.0), (0.0, 0.0)],      // This comes back to where it began.
+  ]
+  for path in paths {
+    scroll_to(tab, start)
+    touch(tab, start, 0.75, path.map(((across, down)) => (inward * across, down)))
+    expect everything(tab) == before
+    tab.finger_up()
+    expect everything(tab) == before
+  }
+}
+
 fn is_about_half(tab: BrowserTab, wood: Wood) -> Bool {
   eggs = tab.value("Eggs in {wood.title}")
   eggs == tab.value(slider_of(wood)) and 190 <= (eggs.to_int() else 0) <= 210
@@ -54,8 +98,10 @@ fn is_about_half(tab: BrowserTab, wood: Wood) -> Bool {
 
 test "the plan follows a finger that drags a thumb sideways" {
   tab = open_phone([])
-  _ = scroll_to(tab, :orchard)
-  touch(tab, :orchard, 1.0, [(8.0 - tab.bounding_box(slider_of(:orchard)).width / 2.0, 0.0)])
+  scroll_to(tab, slider_of(:orchard))
+  touch(tab, slider_of(:orchard), 1.0, [
+    (8.0 - tab.bounding_box(slider_of(:orchard)).width / 2.0, 0.0),
+  ])
   expect is_about_half(tab, :orchard)
   tab.finger_up()
   expect is_about_half(tab, :orchard)
@@ -63,9 +109,9 @@ test "the plan follows a finger that drags a thumb sideways" {
 
 test "a tap, the mouse and the keys work a slider, even just after a scroll from it" {
   tab = open_phone([])
-  _ = scroll_to(tab, :forest)
+  scroll_to(tab, slider_of(:forest))
   if each(false, true) {
-    touch(tab, :forest, 0.5, [(0.0, -100.0)])
+    touch(tab, slider_of(:forest), 0.5, [(0.0, -100.0)])
     tab.finger_up()
   }
 

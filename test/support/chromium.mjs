@@ -65,8 +65,28 @@ function connect(chromium) {
   return { send, next, ended };
 }
 
-// Gives `use` a function that loads the page with nothing saved, and runs some steps in it. Those
-// and `prepare`, which runs before the page's own script, are sent as text, so can't be closures.
+// This runs in every page, for a test's steps to use.
+function installHelpers() {
+  window.until = async (what, find) => {
+    for (const deadline = Date.now() + 60_000; Date.now() < deadline; ) {
+      const found = find();
+      if (found) return found;
+      await new Promise((resolve) => setTimeout(resolve, 10));
+    }
+    throw new Error(`Waited in vain for ${what}.`);
+  };
+
+  window.click = async (label) => {
+    const matches = (it) => (it.ariaLabel ?? it.textContent).startsWith(label) && !it.disabled;
+    const controls = () => [...document.querySelectorAll("button, input")];
+    (await until(label, () => controls().find(matches))).click();
+    await new Promise((resolve) => requestAnimationFrame(resolve));
+  };
+}
+
+// Gives `use` three functions. `inPage` runs some steps in the page, `inNewGame` first loads it with
+// nothing saved, and `tell` sends it a DevTools command. The steps and `prepare`, which runs before
+// the page's own script, are sent as text, so can't be closures.
 export async function withPage(site, prepare, use) {
   const server = await serve(site);
   const origin = `http://127.0.0.1:${server.address().port}`;
@@ -79,11 +99,10 @@ export async function withPage(site, prepare, use) {
     const { sessionId } = await send("Target.attachToTarget", { targetId, flatten: true });
     const tell = (method, params) => send(method, params, sessionId);
     await tell("Page.enable");
-    await tell("Page.addScriptToEvaluateOnNewDocument", { source: `(${prepare})()` });
+    const source = `(${installHelpers})(); (${prepare})()`;
+    await tell("Page.addScriptToEvaluateOnNewDocument", { source });
 
-    await use(async (steps, argument) => {
-      await tell("Storage.clearDataForOrigin", { origin, storageTypes: "all" });
-      await Promise.all([next("Page.loadEventFired"), tell("Page.navigate", { url: origin })]);
+    async function inPage(steps, argument) {
       const { result, exceptionDetails } = await tell("Runtime.evaluate", {
         expression: `(${steps})(${JSON.stringify(argument)})`,
         awaitPromise: true,
@@ -92,7 +111,15 @@ export async function withPage(site, prepare, use) {
       });
       if (exceptionDetails) throw new Error(exceptionDetails.exception.description);
       return result.value;
-    });
+    }
+
+    async function inNewGame(steps, argument) {
+      await tell("Storage.clearDataForOrigin", { origin, storageTypes: "all" });
+      await Promise.all([next("Page.loadEventFired"), tell("Page.navigate", { url: origin })]);
+      return inPage(steps, argument);
+    }
+
+    await use({ inNewGame, inPage, tell });
   } finally {
     chromium.kill();
     await ended;
