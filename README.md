@@ -24,6 +24,8 @@ lays more eggs. Then press **Bury**, and listen.
 
 - **Add a cycle** splits a wood's eggs among up to three terms. While the woods' terms are linked, a
   wood whose other cycle has the chosen term stays behind, and says why.
+- **Scrolling never changes a plan.** A finger works a slider only by a tap or a sideways drag, and a
+  tap that stops the page from gliding doesn't count.
 - An egg field shows commas, and ignores any that you type.
 - **Let it ride** plays on by habit: each generation repeats the term of its largest parent brood,
   which is the one with the most survivors, hybrid or not, and fills the woods from the smallest.

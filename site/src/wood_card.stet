@@ -5,6 +5,7 @@ import ./forecast
 import ./game
 import ./numerals { Numeral }
 import ./plans
+import ./slider { Slider }
 import ./term_picker { TermPicker }
 import ./woods { Wood }
 
@@ -67,13 +68,11 @@ view ClutchEditor(index: Int, label: Str) {
 
 view EggFields(index: Int, label: Str, eggs: Int) {
   <div class="eggs">
-    <input
-      type="range"
-      aria-label="Share of the eggs for {label}"
-      min="0"
-      max={game.plan.most_eggs(index)}
-      value={eggs}
-      on.input={game.set_eggs(index, value)}
+    <Slider
+      label="Share of the eggs for {label}"
+      amount={eggs}
+      most={game.plan.most_eggs(index)}
+      on.slide={game.set_eggs(index, value)}
     />
     <input
       inputmode="numeric"
