@@ -24,6 +24,28 @@ test "a burial's call follows its result, and changes when it's taken back and m
   expect endings() == ["rising", "falling"] and standings_in(tab)[0] == "Missed with 149"
 }
 
+test "nothing is heard once the birds have eaten everyone, but one survivor makes the call" {
+  (eggs, ending) = each((60, "none"), (61, "falling"))
+  tab = open_game([])
+  tab.type("Share of the eggs for Orchard", "{eggs}")
+  tab.click("Bury {eggs} eggs")
+  wait(10s)
+  expect endings() == [ending] and standings_in(tab)[0] == "Missed with {eggs - 60}"
+
+  samples = Speaker.play.calls[0].args.recording.left
+  expect samples[samples.size * 71 / 100..].all(it => it == 0.0) == (eggs == 60)
+}
+
+test "hearing all of habit's game has its two rising calls, and no other" {
+  set_time_limit(240s)
+  tab = open_game(helpers.habit_for(13))
+  tab.click("Hear it all")
+  wait(2m)
+
+  // The summers are 17 years apart, from 1820 to 2024.
+  expect endings() == ["rising", "none", "rising"] + List<Text>.filled(10, "none")
+}
+
 test "the year stays on show, and sounding, until its call is done" {
   tab = open_game(burials(["O 400/17", "O 1,428/17"]))
   tab.click("Hear it all")

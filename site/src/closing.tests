@@ -59,8 +59,23 @@ test "the game that meets all ten has ten rising calls" {
   ]
 }
 
-test "a brood that's all eaten still makes the falling call" {
-  expect calls_in(burials(["O 1/17"])) == ["1820 falling orchard"]
+test "a brood that's all eaten makes no call, but one survivor is enough" {
+  expect calls_in(burials(["O 1/17"])).is_empty() and calls_in(burials(["O 60/17"])).is_empty()
+  expect calls_in(burials(["O 61/17"])) == ["1820 falling orchard"]
+}
+
+test "a larger brood that's all eaten leaves the call to a smaller one that has a survivor" {
+  call = last_call(["O 10/17; O 200/13", "O 51/4"]) else panic("no call")
+  caller = call.caller.emergence
+  expect call.tune == :falling and caller.brood.term == 17 and caller.survivors == 1
+}
+
+test "habit has no call in 2024, when the Old Forest's brood is all eaten" {
+  generations = helpers.habit_for(13)
+  summer = summers.summer_of(Journal { generations }.replay(), 2024)
+  expect summer.in_wood(:forest).eaten() == 290_970 and summer.in_wood(:forest).survivors() == 0
+  expect summer.survivors() > 0
+  expect calls_in(generations) == ["1820 rising orchard", "1854 rising orchard"]
 }
 
 test "a wood where nothing emerged makes no call, whether or not another wood sings" {

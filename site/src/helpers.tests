@@ -3,6 +3,7 @@ import test_tabs { BrowserTab, css, open_blank_tab }
 import ./broods { Term }
 import ./dynasty { Clutch }
 import ./journal { Journal }
+import ./plans { Plan }
 import ./speaker { Speaker }
 import ./synth
 import ./woods { Wood }
@@ -103,6 +104,16 @@ pub fn generations_to_hybrids() -> List<List<Clutch>> { overlapping_generations(
 // Broods of 130, 110, 90 and 70 emerge in 1820. The wrens eat 60, and the other birds eat all.
 pub fn clutch_in_each_wood() -> List<Clutch> {
   Wood.all.map(wood => Clutch { wood, term: 17, eggs: 130 - 20 * Int(wood) })
+}
+
+// The first game's first generations, each buried by habit's plan. Thirteen of them reach 2024.
+pub fn habit_for(count: Int) -> List<List<Clutch>> {
+  var journal = Journal {}
+  for _ in 0..count {
+    journal.generations.push(Plan.by_habit(journal.replay()).to_bury())
+  }
+
+  journal.generations
 }
 
 // Reads generations as the ticket writes them: "O 400/5; W 70/9" is 400 eggs for 5 years in the

@@ -1,4 +1,5 @@
 import ./broods { Brood, Term, Year }
+import ./dynasty { Clutch }
 import ./helpers
 import ./journal { Journal }
 import ./summers { Summer, Swarm }
@@ -35,20 +36,27 @@ test "the chorus has each year's own sound, sample for sample, and nothing more"
 }
 
 test "the chorus has each commission's call at the end of its year, and no other" {
-  generations = helpers.burials(["O 400/17", "O 1,428/17", "O 540/13; O 900/17", ""])
+  set_time_limit(240s)
+  (generations, expected): (List<List<Clutch>>, List<Text>) = each(
+    (
+      helpers.burials(["O 400/17", "O 1,428/17", "O 540/13; O 900/17", ""]),
+      ["1820 rising", "1850 rising", "1854 falling"],
+    ),
+    (helpers.habit_for(13), ["1820 rising", "1854 rising"]),
+  )
   dynasty = Journal { generations }.replay()
   file = chorus(dynasty)
   left = file[44..].chunks(4).map(it => F32(i16.wrap(it.le16(0) else panic("cut off"))))
 
   var heard = List<Text>(), start = 0
-  for year in 1804..=1854 {
+  for year in 1804..=dynasty.year {
     end = start + synth.record(summers.summer_of(dynasty, year)).left.size
     call = helpers.call_heard(left[start..end])
     if call != "none" { heard.push("{year} {call}") }
     start = end
   }
 
-  expect heard == ["1820 rising", "1850 rising", "1854 falling"] and start == left.size
+  expect heard == expected and start == left.size
 }
 
 test "the header says that it's plain 16-bit stereo at 44,100 samples a second" {
