@@ -6,19 +6,29 @@ import ./summers { Summer, Swarm, emerged_in }
 
 pub type Tune = rising | falling
 
-pub data ClosingCall { tune: Tune, caller: Swarm }
+pub type ClosingCall { pub readonly tune: Tune, pub readonly caller: Swarm }
+  // Only a brood with a survivor makes a call.
+  claim @caller.emergence.survivors > 0
 
 // Only broods above ground are heard, so a wood where none emerged has nobody to make the call.
 pub fn call_for(summer: Summer) -> ClosingCall? {
-  // There's a call just when a brood is above ground in a commission's wood and year.
+  // There's a call just when a cicada survives in a commission's wood and year.
   claim (result is not none) == any commission: Commission {
-    commission.year == summer.year and any swarm in summer.swarms { swarm.wood == commission.wood }
+    commission.year == summer.year and any swarm in summer.swarms {
+      swarm.wood == commission.wood and swarm.emergence.survivors > 0
+    }
   }
 
-  // One of those broods makes it.
+  // The largest brood there that has a survivor makes it.
   claim if result is some(call) {
     summer.swarms.has(call.caller) and any commission: Commission {
       commission.year == summer.year and commission.wood == call.caller.wood
+    }
+  }
+
+  claim every other in summer.swarms {
+    if result is some(call) and other.wood == call.caller.wood and other.emergence.survivors > 0 {
+      other.emergence.brood.size <= call.caller.emergence.brood.size
     }
   }
 

@@ -50,8 +50,10 @@ test "each doubling of a brood is louder, from 400 to the largest that a wood ca
   }
 }
 
-test "a brood that's all eaten is heard, and then falls silent" {
-  samples = sound_of([swarm(:creek, 13, 5000, 0)]).left
+test "a brood that's all eaten is heard, and then falls silent, in any commission's year too" {
+  (year, wood) = each([(1901, Wood.creek)] + Commission.all.map(it => (Int(it.year), it.wood)))
+  emergence = Brood { laid: year - 13, term: 13, size: 5000 }.emerge(year, 5000)
+  samples = record(Summer { year, swarms: [Swarm { wood, emergence }] }).left
   expect volume(samples[..samples.size / 2]) > 0.01
   expect volume(samples[samples.size * 71 / 100..]) == 0.0
 }
