@@ -8,14 +8,6 @@ fortune plays as long silences broken by enormous summers.
 
 It's written in Stet, whose pages are experimental. It has been tried only in Chromium.
 
-## Open questions
-
-- **Should a wood where nothing emerged make the falling call?** It doesn't. The call is in the voice
-  of that wood's cicadas, and the brief says that only broods above ground are heard. So that kind of
-  miss, which is a common one, can only be read. To hear it would take an exception to the brief.
-- **Should a brood that was all eaten make it?** It does, since the call comes "however many
-  survived", and the brood was above ground that summer.
-
 ## Playing
 
 Divide each generation's eggs among four woods. In each wood's chart, pick a term of 1 to 17 years.
@@ -74,10 +66,11 @@ Every game has the same ten.
 ### The closing call
 
 The cicadas close a commission's year with three rising notes if the report says that it's met, and
-two falling notes if it's missed, however many survived.
+two falling notes if it's missed.
 
-- The largest brood that emerged in the commission's wood makes it, in its own voice, from where that
-  wood is drawn. **If none emerged there, there's no call,** even if other woods are singing.
+- Of the broods in the commission's wood that have a survivor, the one that emerged largest makes it,
+  in its own voice, from where that wood is drawn. **If none emerged there, or all were eaten, there's
+  no call,** even if other woods are singing.
 - It comes once, after the birds have eaten and the chorus has faded, and is as strong after any
   summer. It adds 1.3 seconds to the year, which stays on show until it's done, even with the sound
   off.
@@ -171,8 +164,9 @@ These rules are proved, except where one says otherwise. The proofs share four g
 - **The rising tune is chosen only for a commission that's met, and the falling tune only for one
   that's missed.** The first has three notes that go up, and the second two that go down. That you
   then hear those notes, in the wood's voice and from its side, is only tested.
-- **A commission's year gets one call if a brood emerged in its wood, and otherwise none.** One of
-  that wood's broods makes it. So every commission that's met has a call, but a miss may have none.
+- **Only a brood with a survivor makes a call.** A commission's year gets one call if its wood has
+  such a brood, from the largest of them, and otherwise none. Every commission that's met has a call,
+  but a miss may have none. That an eaten brood's chorus falls silent is only tested.
 - **A year that has no commission sounds as it did before there were calls.** That it gets no call is
   proved. The rest is tested sample for sample, on four years that were recorded before.
 

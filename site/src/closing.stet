@@ -10,7 +10,7 @@ pub type ClosingCall { pub readonly tune: Tune, pub readonly caller: Swarm }
   // Only a brood with a survivor makes a call.
   claim @caller.emergence.survivors > 0
 
-// Only broods above ground are heard, so a wood where none emerged has nobody to make the call.
+// A wood where none emerged, or all were eaten, has nobody to make the call.
 pub fn call_for(summer: Summer) -> ClosingCall? {
   // There's a call just when a cicada survives in a commission's wood and year.
   claim (result is not none) == any commission: Commission {
@@ -42,7 +42,7 @@ pub fn call_for(summer: Summer) -> ClosingCall? {
 
   commission = try Commission.all.first_where(it => it.year == summer.year)
   swarms = summer.in_wood(commission.wood).swarms
-  caller = try swarms.max_by(it => it.emergence.brood.size)
+  caller = try swarms.filter(it => it.emergence.survivors > 0).max_by(it => it.emergence.brood.size)
   count = commission.count_in(swarms.map(it => it.emergence))
   ClosingCall { tune: if count >= commission.wanted { :rising } else { :falling }, caller }
 }

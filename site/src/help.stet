@@ -57,7 +57,7 @@ view Rules() {
     <p>
       <b>"Listen. "</b>
       "Only broods above ground are heard. Bigger broods are louder, longer terms sing deeper, and "
-      "hybrids are out of tune. If cicadas emerge in a commission's wood and year, they close the "
+      "hybrids are out of tune. If any cicadas survive in a commission's wood and year, they close the "
       "summer with three rising notes if it's met, or two falling notes if it's missed."
     </p>
   </div>

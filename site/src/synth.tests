@@ -166,8 +166,8 @@ fn sound_for(commission: Commission, term: Term, size: Count, survivors: Count) 
 test "each call has its notes, is on its wood's side, and neither clips nor clicks" {
   set_time_limit(120s)
   commission = Commission.all[each(0..10)]
-  (survivors, tune) = each((commission.wanted, "rising"), (0, "falling"))
-  recording = sound_for(commission, 17, max(survivors, 1), survivors)
+  (survivors, tune) = each((commission.wanted, "rising"), (1, "falling"))
+  recording = sound_for(commission, 17, survivors, survivors)
   (near, far) = match commission.wood {
     :orchard | :creek => (recording.left, recording.right)
     :ridge | :forest => (recording.right, recording.left)
@@ -197,8 +197,17 @@ test "the call is in the voice of its wood's brood, whatever its term" {
   expect strength_at(hertz, note) > 5.0 * strength_at(1.5 * hertz, note)
 }
 
+test "the call is in the voice of the brood that survived, and not of a larger one that didn't" {
+  samples = record(summer_in(1820, burials(["O 10/17; O 200/13", "O 51/4"]))).left
+  expect call_heard(samples) == "falling"
+
+  // These are the Orchard's notes for 17 years and for 4.
+  note = last_notes(samples)[1][6000..8205]
+  expect strength_at(277.2, note) > 5.0 * strength_at(659.3, note)
+}
+
 test "the call stands out after the smallest summer and the largest" {
-  smallest = record(summer_in(1820, burials(["O 1/17"]))).left
+  smallest = sound_for(:first, 17, 1, 1).left
   chorus = volume(smallest[..smallest.size - 57_330])
   expect last_notes(smallest).all(it => volume(it) > 10.0 * chorus)
 
