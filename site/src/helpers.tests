@@ -53,6 +53,12 @@ pub fn call_heard(samples: [F32]) -> Text {
 
 pub fn text_of(tab: BrowserTab, selector: Str) -> Text { tab.texts(css(selector)).join(" | ") }
 
+// Scrolls until the target's top is this far down the window, or as near to that as it can be.
+pub fn scroll_to(tab: BrowserTab, target: Str, top: F64 = 400.0) {
+  tab.scroll_by(target, 0.0, 0.0)  // This brings it into view.
+  tab.scroll_by(target, 0.0, tab.bounding_box(target).y - top)
+}
+
 pub fn standings_in(tab: BrowserTab) -> List<Text> { tab.texts(css(".commissions .standing")) }
 
 pub fn bury_and_skip(tab: BrowserTab) {
@@ -68,6 +74,12 @@ pub fn saved_in(tab: BrowserTab) -> Journal {
 
 pub fn open_game(generations: List<List<Clutch>>) -> BrowserTab {
   load_game(open_blank_tab(), generations)
+}
+
+pub fn open_desk(generations: List<List<Clutch>>) -> BrowserTab {
+  tab = open_blank_tab()
+  tab.resize(1400, 1000)
+  load_game(tab, generations)
 }
 
 pub fn open_phone(generations: List<List<Clutch>>) -> BrowserTab {

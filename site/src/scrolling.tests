@@ -1,6 +1,6 @@
 // A finger on a slider may be scrolling the page, or working the slider.
 import test_tabs { BrowserTab, css, wait }
-import ./helpers { open_phone, text_of }
+import ./helpers { open_phone, scroll_to, text_of }
 import ./woods { Wood }
 
 with test_tabs
@@ -18,12 +18,6 @@ fn touch(tab: BrowserTab, target: Str, along: F64, path: [(F64, F64)]) {
   for (right, down) in path {
     tab.finger_move(target, x + right, y + down + box.y - tab.bounding_box(target).y)
   }
-}
-
-// Leaves room to swipe both ways.
-fn scroll_to(tab: BrowserTab, target: Str) {
-  tab.scroll_by(target, 0.0, 0.0)  // This brings it into view.
-  tab.scroll_by(target, 0.0, tab.bounding_box(target).y - 400.0)
 }
 
 fn scrolled(tab: BrowserTab) -> F64 { -tab.bounding_box(css("main")).y }
