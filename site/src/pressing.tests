@@ -4,18 +4,29 @@ import ./helpers { burials, open_desk, open_phone, saved_in, scroll_to, standing
 
 with test_tabs
 
-// Clicks whatever is where the target's middle is now, even if the target then moves.
-fn click_once(tab: BrowserTab, target: Str) {
+type Pointer = mouse | finger
+
+// Presses whatever is where the target's middle is now, even if the target then moves.
+fn press_once(tab: BrowserTab, target: Str, pointer: Pointer = :mouse) {
   box = tab.bounding_box(target)
-  tab.point_at(target, box.width / 2.0, box.height / 2.0)
-  tab.pointer_down()
-  tab.pointer_up()
+  (x, y) = (box.width / 2.0, box.height / 2.0)
+  match pointer {
+    :mouse => {
+      tab.point_at(target, x, y)
+      tab.pointer_down()
+      tab.pointer_up()
+    }
+    :finger => {
+      tab.finger_down(target, x, y)
+      tab.finger_up()
+    }
+  }
 }
 
 test "one click on Add a cycle takes the number that was typed, and splits it" {
   tab = open_desk([])
   tab.type("Eggs in Orchard", "210")
-  click_once(tab, "Add a cycle in Orchard")
+  press_once(tab, "Add a cycle in Orchard")
   expect tab.count("Eggs in Orchard, cycle 2") == 1
   expect tab.value("Eggs in Orchard") == "105" and tab.value("Eggs in Orchard, cycle 2") == "105"
 }
@@ -32,4 +43,76 @@ test "one tap on the lower half of Bury buries the number that was typed" {
   tab.click("Skip")
   expect saved_in(tab).generations == burials(["O 210/17"])
   expect standings_in(tab)[0] == "Met with 150"
+}
+
+// It's 1837. The Orchard has two cycles of 1,875, Willow Creek has 1,000, and 617 eggs are spare.
+fn open_busy_plan(pointer: Pointer) -> BrowserTab {
+  generations = burials(["O 400/17", "O 1,428/17"])
+  tab = if pointer == :mouse { open_desk(generations) } else { open_phone(generations) }
+  tab.click("Add a cycle in Orchard")
+  tab.type("Share of the eggs for Willow Creek", "1000")
+  tab
+}
+
+fn outcome(tab: BrowserTab) -> (Text, List<Text?>) {
+  (tab.screen(), ["journal", "draft", "are_terms_linked"].map(key => tab.stored(:local, key)))
+}
+
+// Each number here changes how much the page has to say: the first makes every wood offer spare
+// eggs, and the second takes the last of them.
+test "a press after typing does just what it would have done after Enter" {
+  set_time_limit(120s)
+  pointer = each(Pointer.all)
+  (typed, control) = each(
+    ("7", "Add a cycle in Willow Creek"),
+    ("7", "Add spare eggs to Orchard, cycle 2"),
+    ("7", "Share of the eggs for Orchard"),
+    ("7", "5 years in Orchard, cycle 2"),
+    ("7", "Change every wood's term together"),
+    ("9999", "Remove Orchard, cycle 2"),
+    ("9999", "Share of the eggs for Old Forest"),
+    ("9999", "Add a cycle in Orchard"),
+    ("9999", "Take back"),
+    ("9999", "Let it ride"),
+  )
+  outcomes = [true, false].map(is_entered => {
+    tab = open_busy_plan(pointer)
+    tab.type("Eggs in Orchard", typed)
+    if is_entered { tab.press("enter") }
+    scroll_to(tab, control)
+    before = outcome(tab)
+    press_once(tab, control, pointer: pointer)
+    after = outcome(tab)
+    expect after != before
+    tab.store(:local, "draft", none)
+    tab.store(:local, "are_terms_linked", none)
+    tab.close()
+    after
+  })
+
+  expect outcomes[1] == outcomes[0]
+}
+
+test "whatever was typed, leaving the field moves no control and changes no button's words" {
+  set_time_limit(120s)
+  tab = open_busy_plan(each(Pointer.all))
+  for field in ["Eggs in Orchard, cycle 2", "Eggs in Old Forest"] {
+    for typed in ["0", "1", "617", "99999", "-5", "1,000", "", "1.5"] {
+      tab.type(field, typed)
+      controls = css("main button, main input")
+      before = (tab.bounding_boxes(controls), tab.texts(controls))
+      tab.press("enter")
+      expect (tab.bounding_boxes(controls), tab.texts(controls)) == before
+    }
+  }
+}
+
+test "the notice of an unreadable number doesn't take the press that brings it up" {
+  pointer = each(Pointer.all)
+  tab = open_phone([])
+  tab.type("Eggs in Orchard", "1.5")
+  column = each("9 years in Orchard", "15 years in Orchard")
+  scroll_to(tab, column, top: 705.0)
+  press_once(tab, column, pointer: pointer)
+  expect tab.is_checked(column) and tab.value("Eggs in Orchard") == "400"
 }
