@@ -15,5 +15,8 @@
 /* A control that takes the focus is scrolled clear of the next commissions, which stay on top. */
 html { scroll-padding-top: 7rem }
 
+/* A press that leaves an unreadable egg field brings up a notice, which mustn't take that press. */
+main:active ~ #notices { pointer-events: none }
+
 main { display: grid; grid-template-columns: minmax(0, 1fr); gap: 0.7rem; max-width: 84rem; margin: auto; padding: 0.75rem 1rem 3rem }
 h1, h2, h3 { font-family: var(--font-heading); font-weight: 500; letter-spacing: 0 }

@@ -13,12 +13,19 @@ import ./woods { Wood }
 data Draft { choices: Journal, clutches: List<Clutch> }
 Draft is Json
 
+// What the draft will be, once the number in this clutch's field is entered.
+data Typing { index: Int, draft: Draft }
+
 live saved = storage.slot("journal", Journal {}, on.outside_change: catch_up())
 live saved_draft = storage.slot<Draft?>("draft", none)
 live link_setting = storage.slot("are_terms_linked", true)
 
 // Each tab has a draft of its own, which starts as the last one that was saved.
 var draft: Draft? = @saved_draft.value
+
+// The plan follows a number as it's typed, so that nothing moves under the press that leaves its
+// field.
+var typing: Typing? = none
 
 // While this is true, each new generation is buried by habit, without asking the player.
 pub var is_riding = false
@@ -34,15 +41,19 @@ var linked_term: Term? = none
 
 pub live choices = @saved.value
 pub live dynasty = @choices.replay()
-pub live plan = drafted_plan() else Plan.by_habit(@dynasty)
+live entered_plan = plan_from(@draft) else Plan.by_habit(@dynasty)
+pub live plan = plan_from(@typing?.draft) else @entered_plan
 
-fn drafted_plan() -> Plan? {
-  drafted = try @draft
+fn plan_from(kept: Draft?) -> Plan? {
+  drafted = try kept
   if drafted.choices == @choices { Plan.restore(@dynasty, drafted.clutches) } else { none }
 }
 
+fn draft_of(revised: Plan) -> Draft { Draft { choices: @choices, clutches: revised.clutches } }
+
 fn set_draft(revised: Plan?) {
-  @draft = revised.map(it => Draft { choices: @choices, clutches: it.clutches })
+  @draft = revised.map(it => draft_of(it))
+  @typing = none
   @saved_draft.set(@draft)
 }
 
@@ -53,6 +64,31 @@ fn revise(change: fn(edit Plan)) {
 }
 
 pub fn set_eggs(index: Int, eggs: Int) { revise(it => it.set_eggs(index, eggs)) }
+
+// Each key starts again from the entered plan, so that a number that's only passed on the way takes
+// no eggs from the other clutches. `eggs` is none for text that isn't a number.
+pub fn type_eggs(index: Int, eggs: Int?) {
+  @typing = eggs.map(number => {
+    var revised = copy @entered_plan
+    revised.set_eggs(index, number)
+    Typing { index, draft: draft_of(revised) }
+  })
+}
+
+// This stays as it was while its field is typed in, since a new value would replace the text.
+pub fn eggs_for_field(index: Int) -> Int {
+  if @typing?.index == index {
+    @entered_plan.clutches[index].eggs
+  } else {
+    @plan.clutches[index].eggs
+  }
+}
+
+// A click on a slider moves it before the field is left. That has entered the number already, and
+// entering it again would undo the click.
+pub fn enter_eggs(index: Int, eggs: Int) {
+  if @typing is not none { set_eggs(index, eggs) }
+}
 
 pub fn add_spare_eggs(index: Int) { revise(it => it.add_spare_eggs(index)) }
 

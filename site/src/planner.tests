@@ -199,6 +199,29 @@ test "an egg field shows commas, and takes a number with or without them" {
   expect tab.has_text(role(:alert), "This isn't valid.")
 }
 
+test "the plan follows the keys, and a number that's only passed on the way takes no eggs" {
+  tab = open_tab("/")
+  tab.type("Eggs in Willow Creek", "100")
+  expect tab.value("Eggs in Orchard") == "300"
+  tab.press("0")
+  expect tab.value("Eggs in Willow Creek") == "1000" and tab.value("Eggs in Orchard") == "0"
+
+  (key, orchard, creek) = each(("backspace", "300", "100"), ("x", "400", "0"))
+  tab.press(key)
+  expect tab.value("Eggs in Orchard") == orchard
+  tab.press("tab")
+  tab.reload()
+  expect tab.value("Eggs in Orchard") == orchard and tab.value("Eggs in Willow Creek") == creek
+}
+
+test "a number that's being typed isn't used for a game that another tab has changed" {
+  tab = open_tab("/")
+  tab.click("Add a cycle in Orchard")
+  tab.type("Eggs in Orchard, cycle 2", "30")
+  tab.store(:local, "journal", helpers.saved_text(helpers.burials(["O 400/17"])))
+  expect tab.is_enabled("Bury 1,428 eggs") and tab.value("Eggs in Orchard") == "1,428"
+}
+
 test "a forecast speaks of one cicada in the singular" {
   tab = open_tab("/")
   tab.type("Share of the eggs for Orchard", "61")

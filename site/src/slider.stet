@@ -29,6 +29,9 @@ pub view Slider(label: Str, amount: Int, most: Int, on.slide: Int) {
   fn start_sliding() {
     :undecided(held) = @finger else return
     @finger = :sliding
+
+    // A finger leaves the focus where it was, and a field that has it would keep its old number.
+    if document.active_element?.as<HTMLElement>() is some(focused) { focused.blur() }
     if held is some(wanted) { on.slide(wanted) }
   }
 

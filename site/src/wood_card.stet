@@ -1,4 +1,5 @@
 // The controls for one wood's share of a generation.
+import browser
 import icons { Icon }
 import ./dynasty { Clutch }
 import ./forecast
@@ -74,12 +75,15 @@ view EggFields(index: Int, label: Str, eggs: Int) {
       most={game.plan.most_eggs(index)}
       on.slide={game.set_eggs(index, value)}
     />
-    <input
-      inputmode="numeric"
-      aria-label="Eggs in {label}"
-      value={Numeral(eggs)}
-      on.change={game.set_eggs(index, value.number)}
-    />
+    // A field's own `on.input` would rewrite its text at each key, so this hears it from outside.
+    <span on.input={game.type_eggs(index, number_typed(event))}>
+      <input
+        inputmode="numeric"
+        aria-label="Eggs in {label}"
+        value={Numeral(game.eggs_for_field(index))}
+        on.change={game.enter_eggs(index, value.number)}
+      />
+    </span>
     "eggs"
     if plans.is_extra(index) {
       <button class="icon ghost small" aria-label="Remove {label}" on.click={game.merge(index)}>
@@ -87,6 +91,11 @@ view EggFields(index: Int, label: Str, eggs: Int) {
       </button>
     }
   </div>
+}
+
+fn number_typed(event: TextEvent) -> Int? {
+  field = try browser.event_of(event.handle)?.target?.as<HTMLInputElement>()
+  Numeral.read(field.value)?.number
 }
 
 view Forecast(clutch: Clutch, siblings: List<Clutch>) {
