@@ -1,5 +1,5 @@
 // One press on a control does what it says, whatever was typed or pointed at before.
-import test_tabs { BrowserTab, css }
+import test_tabs { BrowserTab, css, role, wait }
 import ./helpers { burials, open_desk, open_phone, saved_in, scroll_to, standings_in }
 
 with test_tabs
@@ -115,4 +115,37 @@ test "the notice of an unreadable number doesn't take the press that brings it u
   scroll_to(tab, column, top: 705.0)
   press_once(tab, column, pointer: pointer)
   expect tab.is_checked(column) and tab.value("Eggs in Orchard") == "400"
+}
+
+fn rest_on(tab: BrowserTab, target: Str) {
+  tab.hover(target)
+  wait(1s)
+  expect tab.is_visible(role(:tooltip))
+}
+
+// Moves to a point of the window. If it were sent to a control, a test would get round any tip.
+fn move_to(tab: BrowserTab, x: F64, y: F64) {
+  page = tab.bounding_box(css("main"))
+  tab.point_at(css("main"), x - page.x, y - page.y)
+}
+
+test "a click on the egg field reaches it from under a column's tip" {
+  tab = open_desk([])
+  rest_on(tab, "13 years in Orchard")
+  (column, field) = (tab.bounding_box("13 years in Orchard"), tab.bounding_box("Eggs in Orchard"))
+  move_to(tab, column.x + column.width / 2.0, field.y + field.height / 2.0)
+  tab.pointer_down()
+  tab.pointer_up()
+  expect tab.is_focused("Eggs in Orchard")
+}
+
+test "a drag of the slider's thumb reaches it from under a column's tip" {
+  tab = open_desk([])
+  rest_on(tab, "11 years in Orchard")
+  slider = tab.bounding_box("Share of the eggs for Orchard")
+  move_to(tab, slider.x + slider.width - 8.0, slider.y + slider.height / 2.0)
+  tab.pointer_down()
+  move_to(tab, slider.x + slider.width / 2.0, slider.y + slider.height / 2.0)
+  tab.pointer_up()
+  expect 190 <= (tab.value("Eggs in Orchard").to_int() else 0) <= 210
 }
