@@ -125,8 +125,8 @@ fn rest_on(tab: BrowserTab, target: Str) {
 
 // Moves to a point of the window. If it were sent to a control, a test would get round any tip.
 fn move_to(tab: BrowserTab, x: F64, y: F64) {
-  page = tab.bounding_box(css("main"))
-  tab.point_at(css("main"), x - page.x, y - page.y)
+  page = tab.bounding_box(css("body"))
+  tab.point_at(css("body"), x - page.x, y - page.y)
 }
 
 test "a click on the egg field reaches it from under a column's tip" {
@@ -148,4 +148,27 @@ test "a drag of the slider's thumb reaches it from under a column's tip" {
   move_to(tab, slider.x + slider.width / 2.0, slider.y + slider.height / 2.0)
   tab.pointer_up()
   expect 190 <= (tab.value("Eggs in Orchard").to_int() else 0) <= 210
+}
+
+test "no part of any tip comes between the pointer and the page" {
+  set_time_limit(120s)
+  tab = open_desk(burials(["O 400/17", "O 1,428/17"]))
+  tab.resize(each(1400, 600), 1000)
+  tips = [
+    "1 year in Orchard",
+    "17 years in Old Forest",
+    "Let it ride",
+    css(".track g:first-of-type"),
+  ]
+
+  // These are one of each kind that the page has.
+  expect tab.count(css("[data-tip]:not(.term input, .ride, .track g)")) == 0
+  for target in tips {
+    for (across, down) in [(0.05, 0.1), (0.5, 0.5), (0.95, 0.9)] {
+      rest_on(tab, target)
+      tip = tab.bounding_box(css(".floating-panel"))
+      move_to(tab, tip.x + across * tip.width, tip.y + down * tip.height)
+      expect tab.count(css(".floating-panel:hover")) == 0
+    }
+  }
 }
