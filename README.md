@@ -18,7 +18,8 @@ lays more eggs. Then press **Bury**, and listen.
   wood whose other cycle has the chosen term stays behind, and says why.
 - **Scrolling never changes a plan.** A finger works a slider only by a tap or a sideways drag, and a
   tap that stops the page from gliding doesn't count.
-- **One press on an enabled control does what it says,** whatever you typed before.
+- **One press on an enabled control does what it says,** whatever you typed or pointed at before. A
+  press goes through a tip to whatever it covers.
 - An egg field shows commas, and ignores any that you type. The plan follows your number as you type
   it, and is saved when you press Enter or leave the field. Text that it can't read changes nothing.
 - **Let it ride** plays on by habit: each generation repeats the term of its largest parent brood,

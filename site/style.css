@@ -15,6 +15,9 @@
 /* A control that takes the focus is scrolled clear of the next commissions, which stay on top. */
 html { scroll-padding-top: 7rem }
 
+/* A tip is only there to be read, so the pointer reaches whatever it covers. */
+.tip { pointer-events: none }
+
 /* A press that leaves an unreadable egg field brings up a notice, which mustn't take that press. */
 main:active ~ #notices { pointer-events: none }
 

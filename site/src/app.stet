@@ -34,7 +34,7 @@ view Page() {
     }
     <AllCommissions/>
     <Ledger/>
-    <tooltips.Tooltips/>
+    <tooltips.Tooltips popup_class="tip"/>
     <dialog.ConfirmDialog/>
   </main>
 }
