@@ -36,9 +36,28 @@ function contrast(colors) {
   return (Math.max(...lights) + 0.05) / (Math.min(...lights) + 0.05);
 }
 
+// Of the sharp edges between one picture's pixels, the share that the other has too.
+function edgesKept(rows, otherRows) {
+  let edges = 0, kept = 0;
+  for (let y = 1; y < rows.length; y++) {
+    for (let x = 1; x < rows[y].length; x++) {
+      for (const [fromX, fromY] of [[x - 1, y], [x, y - 1]]) {
+        const step = (it) => apart(it[y][x], it[fromY][fromX]);
+        if (step(rows) < 60) continue;
+        edges++;
+        if (step(otherRows) > 0.7 * step(rows)) kept++;
+      }
+    }
+  }
+  return kept / edges;
+}
+
 // Runs in the page: presses these, and waits for the charts to settle.
 async function play(labels) {
   for (const label of labels) await click(label);
+
+  // High contrast gives this button a border, which would shift the waveform beside it.
+  (await until("the page", () => document.querySelector(".chronicle button"))).style.width = "120px";
   await until("the charts", () => document.querySelector(".planner:enabled .term"));
   await Promise.all(document.getAnimations().map((it) => it.finished.catch(() => {})));
 }
@@ -111,5 +130,21 @@ await withPage(process.env.SITE, installEye, async ({ inNewGame, inPage, tell })
     await look(theme, overlap);
     const shared = { birds: 60, survivors: 433, overlap: 183 };
     assertShows((await readOrchard())[3], 676, shared, `${theme} 1820`);
+  }
+
+  // Whatever can be made out in an ordinary drawing can be made out in high contrast too.
+  const drawings = [".picker", ".track > svg", ".plot-orchard"];
+  for (const labels of [first, boom, overlap]) {
+    await look("ordinary", labels);
+    const ordinary = await Promise.all(drawings.map(pixels));
+    for (const theme of ["dark", "light"]) {
+      await look(theme, labels);
+      for (const [kind, selector] of drawings.entries()) {
+        for (const [at, rows] of (await pixels(selector)).entries()) {
+          const kept = edgesKept(ordinary[kind][at], rows);
+          assert.ok(kept > 0.9, `${theme}: ${selector} keeps ${Math.round(100 * kept)}% of its edges`);
+        }
+      }
+    }
   }
 });
