@@ -22,6 +22,8 @@ lays more eggs. Then press **Bury**, and listen.
   press goes through a tip to whatever it covers.
 - An egg field shows commas, and ignores any that you type. The plan follows your number as you type
   it, and is saved when you press Enter or leave the field. Text that it can't read changes nothing.
+- In high-contrast mode, the charts, their key, the waveform and the woods keep their own colors, and
+  the chosen column has a frame.
 - **Let it ride** plays on by habit: each generation repeats the term of its largest parent brood,
   which is the one with the most survivors, hybrid or not, and fills the woods from the smallest.
 - **Take back** undoes a burial, with any commission and room that followed from it. It has no redo.

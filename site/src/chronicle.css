@@ -21,3 +21,8 @@ path { vector-effect: non-scaling-stroke }
 .survived { fill: var(--cicada) }
 .due { stroke: var(--cicada); stroke-width: 6; stroke-linecap: round }
 .now { stroke: var(--foreground); opacity: 0.6 }
+
+/* The waveform's colors are made for a dark ground, which a high-contrast theme may take away. */
+@media (forced-colors: active) {
+  .track { --muted-foreground: var(--foreground); forced-color-adjust: none; background: var(--background); box-shadow: 0 0 0 4px var(--background) }
+}

@@ -8,6 +8,7 @@
   aspect-ratio: 1200 / 280;
   min-height: 11rem;
   overflow: hidden;
+  forced-color-adjust: none; /* A high-contrast theme would take away the sky and the soil. */
   background: linear-gradient(#1b2a4a, #4a5f86 30%, #a8909a 52%, #d9a988 63%, transparent 63%);
 }
 

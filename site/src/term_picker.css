@@ -26,3 +26,15 @@
 .legend { display: flex; flex-wrap: wrap; gap: 0.2rem 1rem; margin: 0; padding: 0; list-style: none; font-size: 0.8rem; color: var(--muted-foreground) }
 .legend li { margin: 0 }
 .legend span { display: inline-block; width: 0.65rem; height: 0.65rem; margin-right: 0.35rem; border-radius: 2px }
+
+/* A high-contrast theme would give every bar one color, so the charts and their key keep their own,
+   on their own ground. No column is dimmed there, and the chosen one has a frame instead. */
+@media (forced-colors: active) {
+  .picker, .legend li > span { forced-color-adjust: none; border-radius: 2px; box-shadow: 0 0 0 4px var(--card) }
+  .picker, .legend .wanted { background: var(--card) }
+  .column { filter: none }
+  .years { color: var(--foreground) }
+  .term:has(:checked) { z-index: 1; box-shadow: 0 0 0 2px var(--foreground) }
+  .term:has(:focus-visible) { outline-offset: 3px }
+  .legend span { margin-right: 0.55rem }
+}
