@@ -43,6 +43,27 @@ test "habit alone lasts to 2024, but doesn't win" {
   expect tab.has_text(css("#totals"), "for 13 summers in 221 years")
 }
 
+test "the verdict says that they're still singing only if some survived the summer of 2024" {
+  set_time_limit(120s)
+  (eggs, heading) = each(
+    (0, "Asleep underground in 2024, and short of a million"),
+    (10, "Asleep underground in 2024, and short of a million"),
+    (2000, "Still singing in 2024, but short of a million"),
+  )
+
+  // The overlap of 2022 leaves hybrids who are due after the end.
+  tab = open_game(helpers.habit_for(12) + helpers.burials(["O 1,000/15; O 1,000/13", "O 1,000/2"]))
+  expect text_of(tab, "#year") == "2022" and text_of(tab, "#nymphs") == "272"
+  for wood in ["Willow Creek", "Orchard"] { tab.type("Share of the eggs for {wood}", "0") }
+
+  tab.type("Share of the eggs for Orchard", "{eggs}")
+  tab.click("2 years in Orchard")
+  tab.click("Bury {eggs.with_commas()} eggs")
+  tab.click("Skip")
+  expect text_of(tab, ".verdict h2") == heading
+  expect tab.has_text(css("#report"), "1,280 survived") == (eggs == 2000)
+}
+
 test "a new game asks first, and stops the years that are playing" {
   tab = open_game(overlapping_generations())
   tab.click("New game")
