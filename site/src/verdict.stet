@@ -2,6 +2,7 @@
 import widgets/dialog
 import ./broods { first_year, last_year }
 import ./controls
+import ./endings
 import ./game
 import ./journal { alignments, first_peak_year }
 import ./playback
@@ -24,17 +25,19 @@ pub view Verdict() {
   live met = playback.commissions.count(it => it.status == :met)
 
   <section class="verdict">
-    if summers.year_won(playback.summers_so_far) is some(year) {
-      <h2>"A million voices, first heard in {year}"</h2>
-      <p>"There were more than the birds could ever eat. Could you get there sooner?"</p>
-    } else if game.dynasty.is_extinct() {
-      <h2>"The woods fell silent in {game.dynasty.year}"</h2>
-      <p>
-        "The birds ate the last of you. Keep your eggs together, and aim for a year when birds are few."
-      </p>
-    } else {
-      <h2>"Still singing in {last_year}, but short of a million"</h2>
-      <p>"To grow, take each bigger wood in a year when its birds are few."</p>
+    match endings.ending_of(game.dynasty) {
+      :won(year) => {
+        <h2>"A million voices, first heard in {year}"</h2>
+        <p>"There were more than the birds could ever eat. Could you get there sooner?"</p>
+      }
+      :silent => {
+        <h2>"The woods fell silent in {game.dynasty.year}"</h2>
+        <p>
+          "The birds ate the last of you. Keep your eggs together, and aim for a year when birds are few."
+        </p>
+      }
+      :singing => <FellShort heading="Still singing in {last_year}, but short of a million"/>
+      :asleep => <FellShort heading="Asleep underground in {last_year}, and short of a million"/>
     }
     <p id="totals">"Your dynasty sang for {@count} in {@years}, and its best had {@most}."</p>
     <p id="tally">"You met {@met} of {playback.commissions.size} commissions."</p>
@@ -46,6 +49,11 @@ pub view Verdict() {
       <controls.TakeBackButton/>
     </div>
   </section>
+}
+
+view FellShort(heading: Str) {
+  <h2>{heading}</h2>
+  <p>"To grow, take each bigger wood in a year when its birds are few."</p>
 }
 
 // The birds' rhythms always start somewhere else than they did in this game.
