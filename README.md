@@ -147,6 +147,9 @@ These rules are proved, except where one says otherwise. The proofs share four g
   it fills the woods is only tested.
 - **The game goes on until 2024,** for as long as there's one egg or nymph. The year of a win is the
   first summer that a million survive.
+- **The verdict is true.** Without a win, it's "Still singing" if any survived the summer of 2024.
+  If none did, it's "Asleep underground" while some are still buried, and otherwise the woods fell
+  silent.
 
 ### Meeting commissions
 
@@ -211,7 +214,7 @@ It's all in site/src/.
 
 | | |
 |-|-|
-| The rules | `woods`, `broods`, `birds`, `feast`, `breeding`, `commissions`, `colony`, `dynasty`, `journal`, `summers` |
+| The rules | `woods`, `broods`, `birds`, `feast`, `breeding`, `commissions`, `colony`, `dynasty`, `journal`, `summers`, `endings` |
 | Planning | `plans`, `forecast`, `standings`, `numerals` |
 | Sound | `closing`, `score`, `synth`, `wav`, `speaker` |
 | The page's state | `game`, `playback` |

@@ -1,4 +1,5 @@
 // How a game that's over turned out.
+import ./broods { last_year }
 import ./dynasty { Dynasty }
 import ./summers
 
@@ -23,5 +24,6 @@ pub fn ending_of(dynasty: Dynasty) -> Ending {
   }
 
   if summers.year_won(summers.all_summers(dynasty)) is some(year) { return :won(year) }
-  if dynasty.is_extinct() { :silent } else { :singing }
+  if summers.summer_of(dynasty, last_year).survivors() > 0 { return :singing }
+  if dynasty.nymphs() > 0 { :asleep } else { :silent }
 }
