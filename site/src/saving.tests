@@ -157,3 +157,16 @@ test "a save from before there were commissions gets the one that it met" {
   expect text_of(tab, "#plan-orchard .room") == "Room for 3,750"
   expect tab.stored(:local, "journal") == old_save
 }
+
+test "a saved plan with a vast number of eggs gives way to habit" {
+  eggs = each("9223372036854775807", "9223372036854775808", "1e400", "-9223372036854775808")
+  tab = open_game([])
+  draft = `{"choices":{"peak_year":1814,"generations":[]},"clutches":[`
+    + `{"wood":"orchard","term":17,"eggs":VAST},{"wood":"creek","term":17,"eggs":1},`
+    + `{"wood":"ridge","term":17,"eggs":0},{"wood":"forest","term":17,"eggs":0}]}`
+  tab.store(:local, "draft", draft.replace("VAST", eggs))
+  tab.reload()
+  expect tab.value("Eggs in Orchard") == "400" and tab.is_checked("17 years in Orchard")
+  helpers.bury_and_skip(tab)
+  expect saved_in(tab).generations == helpers.burials(["O 400/17"])
+}
