@@ -103,11 +103,17 @@ pub fn Plan.restore(dynasty: Dynasty, clutches: [Clutch]) -> Plan? {
     every plan: Plan { not plan.is_for(dynasty) or plan.clutches != clutches }
   }
 
-  habit = Plan.by_habit(dynasty)
-  if clutches.size < Wood.all.size or clutches.sum(it => it.eggs) > habit.eggs { return none }
+  Plan.by_habit(dynasty).with_clutches(clutches)
+}
+
+fn Plan.with_clutches(self, clutches: [Clutch]) -> Plan? {
+  // These come from a save, which may have been edited to hold any numbers.
+  claim never panics
+
+  if clutches.size < Wood.all.size or clutches.sum(it => it.eggs) > @eggs { return none }
   for index, clutch in clutches {
     if not is_extra(index) and Int(clutch.wood) != index { return none }
-    if clutch.term > habit.longest { return none }
+    if clutch.term > @longest { return none }
     if clutches[..index].any(it => it.wood == clutch.wood and it.term == clutch.term) {
       return none
     }
@@ -115,10 +121,10 @@ pub fn Plan.restore(dynasty: Dynasty, clutches: [Clutch]) -> Plan? {
 
   for wood in Wood.all {
     eggs = clutches.sum(it => if it.wood == wood { it.eggs } else { 0 })
-    if eggs > habit.free_room[Int(wood)] { return none }
+    if eggs > @free_room[Int(wood)] { return none }
   }
 
-  Plan { ..habit, clutches }
+  Plan { ..self, clutches }
 }
 
 pub fn is_extra(index: Int) -> Bool { index >= Wood.all.size }

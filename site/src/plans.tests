@@ -135,3 +135,25 @@ test "clutches that were edited by hand are restored only if they make a plan" {
   expect Plan.restore(dynasty, clutches[..3]) is none
   expect Plan.restore(dynasty, clutches.reversed()) is none
 }
+
+// Two of the largest overflow an Int.
+type SavedEggs = plain(Count) | largest
+
+test "whatever numbers a save holds, its game and its plan can be opened and buried" (
+  drawn: List<(Wood, Term, SavedEggs)>,
+) {
+  clutches = drawn.map(((wood, term, saved)) => {
+    Clutch { wood, term, eggs: if saved is :plain(eggs) { eggs } else { Int.max_value() } }
+  })
+
+  dynasty = Journal { generations: [clutches] }.replay()
+  expect dynasty.colonies.sum(colony => colony.history.sum(it => it.brood.size)) <= 400
+
+  // A burial that's taken back is made into a plan too.
+  first = Journal {}.replay()
+  empty = Wood.all.map(wood => Clutch { wood, term: 17, eggs: 0 })
+  for plan in [Plan.restore(first, empty + clutches), some(Plan.for_clutches(first, clutches))] {
+    var buried = copy first
+    for clutch in plan?.to_bury() else [] { expect buried.bury(clutch) }
+  }
+}
