@@ -116,7 +116,8 @@ These rules are proved, except where one says otherwise. The proofs share four g
 - **The page.** What it shows, what its buttons do, and saving in the browser are only tested.
 - **The sound.** They cover which broods and which tune go into a recording. Making the samples,
   passing them to the speaker or the WAV file, and how long they play, are only tested.
-- **Crashes.** They say what an answer is, and don't rule out a crash or a hang on the way to it.
+- **Crashes.** They say what an answer is. Except in the check of a saved plan, they don't rule out a
+  crash or a hang on the way to it.
 
 ### Broods and birds
 
@@ -141,6 +142,7 @@ These rules are proved, except where one says otherwise. The proofs share four g
   until the game ends.
 - **A plan always fits.** However you edit it, it has the eggs, room and years to be buried in full,
   in the generation that it was made for. It can be rebuilt exactly from its woods, terms and eggs.
+  Any that don't make a plan are refused, and checking them can't crash, however large their numbers.
 - **A wood never holds more than its starting room plus what it has earned so far,** and a burial
   can't spend eggs that you don't have.
 - **Habit takes the term of the brood with the most survivors,** cut to the years that are left. How

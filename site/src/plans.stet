@@ -110,7 +110,9 @@ fn Plan.with_clutches(self, clutches: [Clutch]) -> Plan? {
   // These come from a save, which may have been edited to hold any numbers.
   claim never panics
 
-  if clutches.size < Wood.all.size or clutches.sum(it => it.eggs) > @eggs { return none }
+  // The sum is taken in a wider type, so that it can't overflow.
+  prove clutches.sum(it => i128(it.eggs)) == clutches.sum(it => it.eggs)
+  if clutches.size < Wood.all.size or clutches.sum(it => i128(it.eggs)) > @eggs { return none }
   for index, clutch in clutches {
     if not is_extra(index) and Int(clutch.wood) != index { return none }
     if clutch.term > @longest { return none }
