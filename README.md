@@ -21,7 +21,7 @@ lays more eggs. Then press **Bury**, and listen.
 - **One press on an enabled control does what it says,** whatever you typed or pointed at before. A
   press goes through a tip to whatever it covers.
 - An egg field shows commas, and ignores any that you type. The plan follows your number as you type
-  it, and is saved when you press Enter or leave the field. Text that it can't read changes nothing.
+  it, and is saved when you press Enter or leave the field.
 - In high-contrast mode, the charts, their key, the waveform and the woods keep their own colors, and
   the chosen column has a frame.
 - **Let it ride** plays on by habit: each generation repeats the term of its largest parent brood,
@@ -34,6 +34,12 @@ lays more eggs. Then press **Bury**, and listen.
   that tab shows the newer game instead.
 - Each tab has its own half-made plan. The one that you changed last is saved, and is there when you
   open the page again.
+
+### Three limits
+
+- Text that an egg field can't read changes nothing.
+- Sound that's turned on during a summer starts with the next one.
+- A stalled network can hold up a summer, until Skip is pressed.
 
 ## Commissions
 
@@ -183,12 +189,13 @@ These rules are proved, except where one says otherwise. The proofs share four g
 ### The other checks
 
 These are only tested too: that the other forecasts come true, that Take back restores a plan, that
-each of the 252 different games can be won, that all ten commissions can be met in the first, and how
-tabs share a game.
+each of the 252 different games can be won, that all ten commissions can be met in the first, how
+tabs share a game, that scrolling never changes a plan, and that no press is lost.
 
 site/src/model.tests compares generated games with a plain model of the rules, year by year.
-test/listen.mjs listens to the built page in Chromium. The sound's levels were measured, but nobody
-has yet judged it by ear.
+In Chromium, test/listen.mjs listens to the built page, test/glide.mjs flicks it, and
+test/contrast.mjs reads its pixels in high contrast. The sound's levels were measured, but nobody has
+yet judged it by ear. Touch and high contrast were emulated, and not tried on a device.
 
 Three things are checked at run time. A save that can't be read gives a new game. In one that was
 edited by hand, a clutch that doesn't fit isn't buried, and a plan that doesn't fit gives way to
@@ -226,4 +233,4 @@ It's all in site/src/.
 The page uses Stet's look, icons, dialog, tooltips and data_table. It leaves out extra/undo, because
 the saved journal is already the game's history, and lets you take a burial back after a reload. It
 leaves out toasts, because a summer's report, the news of a win and why a ride stopped should stay on
-the screen.
+the screen. It leaves out range_slider, which has two thumbs.

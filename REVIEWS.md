@@ -1,5 +1,8 @@
 # Reviews
 
+The five bugs below have since been fixed, and the owner has settled the questions. README.md says what
+holds today.
+
 ## 2027-01-08, after the closing call (15b80df)
 
 Two small bugs. Neither is in the spec's four rules, the commissions or the calls.
