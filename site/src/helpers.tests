@@ -59,6 +59,23 @@ pub fn scroll_to(tab: BrowserTab, target: Str, top: F64 = 400.0) {
   tab.scroll_by(target, 0.0, tab.bounding_box(target).y - top)
 }
 
+pub fn slider_of(wood: Wood) -> Text { "Share of the eggs for {wood.title}" }
+
+pub fn eggs_shown(tab: BrowserTab) -> List<Text> { Wood.all.map(it => tab.value("Eggs in {it.title}")) }
+
+// Puts a finger `along` the target, from 0 to 1, and moves it to each of these offsets in turn.
+// They're measured on the screen, so they allow for how far the target has scrolled.
+pub fn touch(tab: BrowserTab, target: Str, along: F64, path: [(F64, F64)]) {
+  box = tab.bounding_box(target)
+  (x, y) = (8.0 + along * (box.width - 16.0), box.height / 2.0)
+  tab.finger_down(target, x, y)
+  for (right, down) in path {
+    tab.finger_move(target, x + right, y + down + box.y - tab.bounding_box(target).y)
+  }
+}
+
+pub fn scrolled(tab: BrowserTab) -> F64 { -tab.bounding_box(css("main")).y }
+
 pub fn standings_in(tab: BrowserTab) -> List<Text> { tab.texts(css(".commissions .standing")) }
 
 pub fn bury_and_skip(tab: BrowserTab) {

@@ -1,26 +1,9 @@
 // A finger on a slider may be scrolling the page, or working the slider.
 import test_tabs { BrowserTab, css, wait }
-import ./helpers { open_phone, scroll_to, text_of }
+import ./helpers { eggs_shown, open_phone, scroll_to, scrolled, slider_of, text_of, touch }
 import ./woods { Wood }
 
 with test_tabs
-
-fn slider_of(wood: Wood) -> Text { "Share of the eggs for {wood.title}" }
-
-fn eggs_shown(tab: BrowserTab) -> List<Text> { Wood.all.map(it => tab.value("Eggs in {it.title}")) }
-
-// Puts a finger `along` the target, from 0 to 1, and moves it to each of these offsets in turn.
-// They're measured on the screen, so they allow for how far the target has scrolled.
-fn touch(tab: BrowserTab, target: Str, along: F64, path: [(F64, F64)]) {
-  box = tab.bounding_box(target)
-  (x, y) = (8.0 + along * (box.width - 16.0), box.height / 2.0)
-  tab.finger_down(target, x, y)
-  for (right, down) in path {
-    tab.finger_move(target, x + right, y + down + box.y - tab.bounding_box(target).y)
-  }
-}
-
-fn scrolled(tab: BrowserTab) -> F64 { -tab.bounding_box(css("main")).y }
 
 test "a swipe up or down from a slider's middle or its thumb scrolls, and moves no eggs" {
   set_time_limit(120s)
