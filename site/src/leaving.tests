@@ -20,10 +20,11 @@ fn tap_slider(tab: BrowserTab, wood: Wood, along: F64) {
 }
 
 // The finger stays down.
-fn drag_to_left_end(tab: BrowserTab, wood: Wood, from: F64) {
-  scroll_to(tab, slider_of(wood))
-  across = from * tab.bounding_box(slider_of(wood)).width
-  touch(tab, slider_of(wood), from, [(-across / 2.0, 0.0), (-across, 0.0)])
+fn drag_creek_to_nothing(tab: BrowserTab) {
+  scroll_to(tab, slider_of(:creek))
+  thumb = 1617.0 / 5367.0
+  across = thumb * tab.bounding_box(slider_of(:creek)).width
+  touch(tab, slider_of(:creek), thumb, [(-across / 2.0, 0.0), (-across, 0.0)])
 }
 
 fn notices(tab: BrowserTab) -> List<Text> {
@@ -36,7 +37,7 @@ test "a blank field gets its eggs back, with no notice, when a finger works anot
   match each("tap", "drag") {
     "tap" => tap_slider(tab, :creek, 0.0)
     else => {
-      drag_to_left_end(tab, :creek, 1617.0 / 5367.0)
+      drag_creek_to_nothing(tab)
       tab.finger_up()
     }
   }
@@ -95,4 +96,89 @@ test "text that's spoiled after Enter goes back to the number that was entered" 
   tap_slider(tab, :ridge, 0.5)
   expect tab.value("Eggs in Orchard") == "7"
   expect 190 <= (tab.value("Eggs in Hickory Ridge").to_int() else 0) <= 210
+}
+
+type Exit =
+  | tab_key
+  | click_on_slider
+  | tap_on_slider
+  | drag_of_slider
+  | tap_on_own_slider
+  | tap_that_takes_its_eggs
+  | tap_that_moves_no_slider
+  | tap_on_column
+  | tap_on_button
+  | tap_on_text
+
+// A dragging finger stays down, since the field mustn't wait for it to lift.
+fn leave_orchard(tab: BrowserTab, exit: Exit) {
+  match exit {
+    :tab_key => tab.press("tab")
+    :click_on_slider => {
+      scroll_to(tab, slider_of(:creek))
+      tab.point_at(slider_of(:creek), 4.0, 8.0)
+      tab.pointer_down()
+      tab.pointer_up()
+    }
+    :tap_on_slider => tap_slider(tab, :creek, 0.0)
+    :drag_of_slider => drag_creek_to_nothing(tab)
+    :tap_on_own_slider => tap_slider(tab, :orchard, 0.0)
+    :tap_that_takes_its_eggs => tap_slider(tab, :ridge, 1.0)
+    :tap_that_moves_no_slider => tap_slider(tab, :ridge, 0.0)
+    :tap_on_column => tab.tap("17 years in Orchard")
+    :tap_on_button => tab.tap("Sound")
+    :tap_on_text => tab.tap(css("#plan-orchard .forecast"))
+  }
+}
+
+// The keys that replace the Orchard's 3,750, the eggs that they leave it, and whether they end in
+// text that deserves the notice.
+const entries: List<(Text, Int, Bool)> = [
+  ("backspace", 3750, false),
+  ("1 . 5", 3750, true),
+  ("2 0 0 0", 2000, false),
+  ("9 9 9 9", 3750, false),
+  ("x enter", 3750, true),
+  ("2 0 0 0 enter x", 2000, true),
+  ("2 0 0 0 enter ctrl+a backspace", 2000, false),
+  ("backspace enter 2 0 0 0", 2000, false),
+]
+
+test "whatever is typed and however it's left, the fields show the plan, with any notice that's due" {
+  set_time_limit(120s)
+  exit = each(Exit.all)
+  tab = open_1837()
+  for (keys, kept, is_unreadable) in entries {
+    tab.press_in("Eggs in Orchard", "ctrl+a")
+    for key in keys.split(' ') { tab.press(key) }
+
+    leave_orchard(tab, exit)
+    eggs: List<Int> = match exit {
+      :click_on_slider | :tap_on_slider | :drag_of_slider => [kept, 0, 0, 0]
+      :tap_on_own_slider => [0, 1617, 0, 0]
+      :tap_that_takes_its_eggs => [0, 0, 5367, 0]
+      else => [kept, 1617, 0, 0]
+    }
+
+    expect not tab.is_focused("Eggs in Orchard")
+    expect eggs_shown(tab) == eggs.map(it => it.with_commas())
+    expect tab.is_enabled("Bury {eggs.sum().with_commas()} eggs")
+    expect notices(tab) == if is_unreadable { ["Eggs in Orchard: This isn't valid."] } else { [] }
+
+    if exit == :drag_of_slider { tab.finger_up() }
+    if is_unreadable { tab.click("Dismiss") }
+    for (wood, by_habit) in [(Wood.ridge, 0), (Wood.orchard, 3750), (Wood.creek, 1617)] {
+      tab.type(slider_of(wood), "{by_habit}")
+    }
+  }
+}
+
+test "a drag that takes a field's eggs leaves it showing them, with no notice that's out of date" {
+  tab = open_1837()
+  tab.type("Eggs in Orchard", each("", "1.5", "9999"))
+  scroll_to(tab, slider_of(:orchard))
+  across = tab.bounding_box(slider_of(:orchard)).width
+  touch(tab, slider_of(:orchard), 1.0, [(-across / 2.0, 0.0), (-across, 0.0)])
+  tab.finger_up()
+  expect eggs_shown(tab) == ["0", "1,617", "0", "0"] and notices(tab).is_empty()
 }
