@@ -22,6 +22,9 @@ lays more eggs. Then press **Bury**, and listen.
   press goes through a tip to whatever it covers.
 - An egg field shows commas, and ignores any that you type. The plan follows your number as you type
   it, and is saved when you press Enter or leave the field.
+- **An egg field that you aren't typing in shows the eggs that its cycle will bury,** however you left
+  it. Text that it can't read gets a notice, unless it's blank, and that goes when the field's number
+  next changes. Working a slider leaves a field, and scrolling doesn't.
 - In high-contrast mode, the charts, their key, the waveform and the woods keep their own colors, and
   the chosen column has a frame.
 - **Let it ride** plays on by habit: each generation repeats the term of its largest parent brood,
@@ -190,7 +193,8 @@ These rules are proved, except where one says otherwise. The proofs share four g
 
 These are only tested too: that the other forecasts come true, that Take back restores a plan, that
 each of the 252 different games can be won, that all ten commissions can be met in the first, how
-tabs share a game, that scrolling never changes a plan, and that no press is lost.
+tabs share a game, that scrolling never changes a plan, that no press is lost, and that a field that
+you've left shows its eggs.
 
 site/src/model.tests compares generated games with a plain model of the rules, year by year.
 In Chromium, test/listen.mjs listens to the built page, test/glide.mjs flicks it, and

@@ -166,7 +166,9 @@ test "whatever is typed and however it's left, the fields show the plan, with an
     expect notices(tab) == if is_unreadable { ["Eggs in Orchard: This isn't valid."] } else { [] }
 
     if exit == :drag_of_slider { tab.finger_up() }
-    if is_unreadable { tab.click("Dismiss") }
+
+    // For a moment after a tap, a click would go through the notice.
+    if is_unreadable { tab.press_in("Dismiss", "enter") }
     for (wood, by_habit) in [(Wood.ridge, 0), (Wood.orchard, 3750), (Wood.creek, 1617)] {
       tab.type(slider_of(wood), "{by_habit}")
     }
@@ -181,4 +183,14 @@ test "a drag that takes a field's eggs leaves it showing them, with no notice th
   touch(tab, slider_of(:orchard), 1.0, [(-across / 2.0, 0.0), (-across, 0.0)])
   tab.finger_up()
   expect eggs_shown(tab) == ["0", "1,617", "0", "0"] and notices(tab).is_empty()
+}
+
+test "a finger on a slider doesn't choose again the column that has the focus" {
+  tab = open_1837()
+  tab.click("Change every wood's term together")
+  tab.click("7 years in Orchard")
+  tab.click("Change every wood's term together")
+  tab.focus("7 years in Orchard")
+  tap_slider(tab, :creek, 0.0)
+  expect eggs_shown(tab) == ["3,750", "0", "0", "0"] and tab.is_checked("17 years in Willow Creek")
 }

@@ -78,6 +78,7 @@ view EggFields(index: Int, label: Str, eggs: Int) {
     // A field's own `on.input` would rewrite its text at each key, so this hears it from outside.
     <span on.input={game.type_eggs(index, number_typed(event))}>
       <input
+        id="eggs-{index}"
         inputmode="numeric"
         aria-label="Eggs in {label}"
         value={Numeral(game.eggs_for_field(index))}
