@@ -172,3 +172,21 @@ test "no part of any tip comes between the pointer and the page" {
     }
   }
 }
+
+test "one press on Add spare eggs adds them, with another cycle's chart just below it" {
+  pointer = each(Pointer.all)
+  tab = open_busy_plan(pointer)
+  tab.type("Share of the eggs for Orchard", "100")
+  scroll_to(tab, "Add spare eggs to Orchard")
+  press_once(tab, "Add spare eggs to Orchard", pointer: pointer)
+  expect tab.is_checked("16 years in Orchard, cycle 2") and tab.value("Eggs in Orchard") == "1,875"
+}
+
+test "a tap on a wood's name leaves its field, and chooses no term" {
+  tab = open_phone([])
+  tab.type("Eggs in Orchard", "1.5")
+  name = css("#plan-orchard h3")
+  scroll_to(tab, name)
+  press_once(tab, name, pointer: :finger)
+  expect tab.is_checked("17 years in Orchard") and tab.value("Eggs in Orchard") == "400"
+}
