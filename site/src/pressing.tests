@@ -190,3 +190,19 @@ test "a tap on a wood's name leaves its field, and chooses no term" {
   press_once(tab, name, pointer: :finger)
   expect tab.is_checked("17 years in Orchard") and tab.value("Eggs in Orchard") == "400"
 }
+
+test "the pointer is on just what it seems to be on, all over a plan of tall and short bars" {
+  set_time_limit(120s)
+  tab = open_busy_plan(:mouse)
+  tab.resize(each(1400, 390), 3000)
+  tab.click("Add a cycle in Orchard")
+  tab.type("Share of the eggs for Orchard", "100")
+  wait(1s)
+  parts = ":is(.wood header, .picker, .eggs input, .forecast, .planner button, .planner footer)"
+  for box in tab.bounding_boxes(css(parts)) {
+    for down in [0.2, 0.8] {
+      move_to(tab, box.x + box.width / 2.0, box.y + down * box.height)
+      expect tab.bounding_boxes(css("{parts}:hover")) == [box]
+    }
+  }
+}
