@@ -9,7 +9,9 @@
 
 .column { position: relative; height: 4.75rem; filter: brightness(0.68) }
 :checked ~ .column { filter: none }
-.pile { position: absolute; inset: 0; display: flex; flex-direction: column-reverse; transition: translate 0.15s }
+
+/* A raised pile's empty top sticks out of the chart, where it mustn't take a press. */
+.pile { position: absolute; inset: 0; display: flex; flex-direction: column-reverse; transition: translate 0.15s; pointer-events: none }
 .pile span { transition: height 0.15s }
 
 .wanted :global(svg) { display: block; width: 0.7rem; height: 0.7rem; color: var(--foreground); fill: currentColor }
