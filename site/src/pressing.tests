@@ -164,6 +164,9 @@ test "no part of any tip comes between the pointer and the page" {
   // These are one of each kind that the page has.
   expect tab.count(css("[data-tip]:not(.term input, .ride, .track g)")) == 0
   for target in tips {
+    // If the pointer came while the page was still scrolling, its tip might not show.
+    scroll_to(tab, target)
+    move_to(tab, 1.0, 1.0)
     for (across, down) in [(0.05, 0.1), (0.5, 0.5), (0.95, 0.9)] {
       rest_on(tab, target)
       tip = tab.bounding_box(css(".floating-panel"))
