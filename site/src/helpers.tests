@@ -61,7 +61,9 @@ pub fn scroll_to(tab: BrowserTab, target: Str, top: F64 = 400.0) {
 
 pub fn slider_of(wood: Wood) -> Text { "Share of the eggs for {wood.title}" }
 
-pub fn eggs_shown(tab: BrowserTab) -> List<Text> { Wood.all.map(it => tab.value("Eggs in {it.title}")) }
+pub fn eggs_shown(tab: BrowserTab) -> List<Text> {
+  Wood.all.map(it => tab.value("Eggs in {it.title}"))
+}
 
 // Puts a finger `along` the target, from 0 to 1, and moves it to each of these offsets in turn.
 // They're measured on the screen, so they allow for how far the target has scrolled.
