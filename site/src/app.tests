@@ -1,5 +1,6 @@
 import test_tabs { css, open_tab, role, wait }
-import ./helpers { open_game, overlapping_generations }
+import ./support/games { overlapping_generations }
+import ./support/tabs { open_game }
 
 with test_tabs
 

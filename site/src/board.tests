@@ -1,6 +1,8 @@
 import test_tabs { BrowserTab, css, wait }
-import ./helpers { QuietSpeaker, burials, bury_and_skip, open_game, standings_in, text_of }
 import ./speaker { Speaker }
+import ./support/games { burials, perfect_game }
+import ./support/listening { QuietSpeaker }
+import ./support/tabs { bury_and_skip, open_game, standings_in, text_of }
 
 with test_tabs, Speaker = QuietSpeaker {}
 
@@ -77,7 +79,7 @@ test "while years play, the results are those of the year on show" {
 }
 
 test "the last commission is shown alone" {
-  tab = open_game(helpers.perfect_game()[..27])
+  tab = open_game(perfect_game()[..27])
   expect text_of(tab, ".next b") == "Commission of 2024"
 }
 

@@ -1,7 +1,9 @@
 // When the page plays a closing call, and when it doesn't.
 import test_tabs { becomes_true, wait }
-import ./helpers { QuietSpeaker, burials, call_heard, open_game, standings_in, text_of }
 import ./speaker { Speaker }
+import ./support/games { burials, habit_for }
+import ./support/listening { QuietSpeaker, call_heard }
+import ./support/tabs { open_game, standings_in, text_of }
 
 with test_tabs, Speaker = QuietSpeaker {}
 
@@ -38,7 +40,7 @@ test "nothing is heard once the birds have eaten everyone, but one survivor make
 
 test "hearing all of habit's game has its two rising calls, and no other" {
   set_time_limit(240s)
-  tab = open_game(helpers.habit_for(13))
+  tab = open_game(habit_for(13))
   tab.click("Hear it all")
   wait(2m)
 

@@ -1,7 +1,6 @@
 import ./broods { first_year }
-import ./dynasty { Clutch }
-import ./helpers { burials }
 import ./journal { Journal }
+import ./support/games { burials, habit_for, perfect_game }
 
 // Each of a game's calls, in order.
 fn calls_in(generations: List<List<Clutch>>) -> List<Text> {
@@ -45,7 +44,7 @@ test "each commission has its own call" {
 }
 
 test "the game that meets all ten has ten rising calls" {
-  expect calls_in(helpers.perfect_game()) == [
+  expect calls_in(perfect_game()) == [
     "1820 rising orchard",
     "1850 rising orchard",
     "1854 rising orchard",
@@ -71,7 +70,7 @@ test "a larger brood that's all eaten leaves the call to a smaller one that has 
 }
 
 test "habit has no call in 2024, when the Old Forest's brood is all eaten" {
-  generations = helpers.habit_for(13)
+  generations = habit_for(13)
   summer = summers.summer_of(Journal { generations }.replay(), 2024)
   expect summer.in_wood(:forest).eaten() == 290_970 and summer.in_wood(:forest).survivors() == 0
   expect summer.survivors() > 0

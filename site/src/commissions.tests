@@ -1,7 +1,7 @@
 import ./dynasty { Dynasty }
-import ./helpers { burials }
 import ./journal { Journal }
 import ./summers
+import ./support/games { burials, perfect_game }
 
 fn after(generations: [Str]) -> Dynasty { Journal { generations: burials(generations) }.replay() }
 
@@ -68,7 +68,7 @@ test "survivors in another wood or another year count for nothing" {
 }
 
 test "one game can meet all ten, and win" {
-  journal = Journal { generations: helpers.perfect_game() }
+  journal = Journal { generations: perfect_game() }
   end = journal.replay()
   expect end.year == 2024 and years_met(end).size == 10
   expect summers.year_won(summers.all_summers(end)) == 1933

@@ -1,5 +1,4 @@
 import ./broods { Term }
-import ./woods { Wood }
 
 fn clutch(wood: Wood, term: Term, eggs: u32) -> Clutch { Clutch { wood, term, eggs } }
 

@@ -1,6 +1,8 @@
 // However an egg field is left, it then shows the eggs that its cycle will bury.
 import test_tabs { BrowserTab, css, role }
-import ./helpers { burials, eggs_shown, open_phone, saved_in, scroll_to, slider_of, touch }
+import ./support/games { burials, clutches }
+import ./support/pointers { scroll_to, scrolled, touch }
+import ./support/tabs { bury_and_skip, eggs_shown, open_phone, saved_in, slider_of }
 import ./woods { Wood }
 
 with test_tabs
@@ -61,8 +63,8 @@ test "a second cycle's blank field gets back the eggs that Bury then buries" {
   tap_slider(tab, :creek, 0.0)
   expect tab.value("Eggs in Orchard") == "1,875"
   expect tab.value("Eggs in Orchard, cycle 2") == "1,875"
-  helpers.bury_and_skip(tab)
-  expect saved_in(tab).generations[2] == helpers.clutches("O 1,875/17; O 1,875/16")
+  bury_and_skip(tab)
+  expect saved_in(tab).generations[2] == clutches("O 1,875/17; O 1,875/16")
 }
 
 test "a number is entered when a finger taps another slider" {
@@ -77,10 +79,10 @@ test "a scroll from a slider doesn't leave a field, so typing goes on" {
   tab = open_1837()
   empty(tab, "Eggs in Orchard")
   scroll_to(tab, slider_of(:creek))
-  before = helpers.scrolled(tab)
+  before = scrolled(tab)
   touch(tab, slider_of(:creek), 0.5, [(0.0, -150.0)])
   tab.finger_up()
-  expect helpers.scrolled(tab) - before > 100.0
+  expect scrolled(tab) - before > 100.0
   expect tab.value("Eggs in Orchard") == "" and tab.is_focused("Eggs in Orchard")
   for key in ["2", "1", "0"] { tab.press(key) }
 

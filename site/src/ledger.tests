@@ -1,5 +1,8 @@
 import test_tabs { becomes_true, css }
-import ./helpers { open_game, overlapping_generations, text_of }
+import ./support/games {
+  burials, clutch_in_each_wood, generations_to_hybrids, overlapping_generations,
+}
+import ./support/tabs { open_game, text_of }
 
 with test_tabs
 
@@ -21,7 +24,7 @@ test "the ledger accounts for every brood, from the latest" {
 }
 
 test "the ledger and the report count all four woods" {
-  tab = open_game([helpers.clutch_in_each_wood()])
+  tab = open_game([clutch_in_each_wood()])
   expect tab.texts(css(".ledger tbody tr")) == [
     "1820 Orchard 1803 17 years 130 60 70 294",
     "1820 Willow Creek 1803 17 years 110 110 0 0",
@@ -35,7 +38,7 @@ test "the ledger and the report count all four woods" {
 }
 
 test "hybrids are in the ledger too" {
-  tab = open_game(helpers.generations_to_hybrids())
+  tab = open_game(generations_to_hybrids())
   expect tab.texts(css(".ledger tbody tr"))[..4] == [
     "1853 Orchard 1837 16 years, hybrid 75 75 0 0",
     "1852 Orchard 1837 15 years, hybrid 150 60 90 342",
@@ -69,7 +72,7 @@ test "the saved chorus is sixteen years of exact silence, and then a summer" {
 }
 
 test "the timeline marks each commission, with a shape for how it stands" {
-  tab = open_game(helpers.burials(["O 400/17", "O 1,428/17", "O 900/17; O 540/13"]))
+  tab = open_game(burials(["O 400/17", "O 1,428/17", "O 900/17; O 540/13"]))
   statuses = ["Met", "Met", "Open", "Open"]
   for at, title in ["1820 Orchard", "1850 Orchard", "1854 Orchard", "1891 Willow Creek"] {
     expect tab.attribute(css(".track li:nth-child({at + 1})"), "aria-label")

@@ -1,6 +1,7 @@
 import test_tabs { BrowserTab, css, open_tab, role, wait }
-import ./helpers
 import ./journal { Journal }
+import ./support/games { burials, overlapping_generations, perfect_game }
+import ./support/tabs { open_game, saved_text }
 
 with test_tabs
 
@@ -82,7 +83,7 @@ test "a wood can be split among three cycles, and joined again" {
 }
 
 test "the forecast warns of an overlap, and the chart shows a boom" {
-  tab = helpers.open_game(helpers.overlapping_generations()[..2])
+  tab = open_game(overlapping_generations()[..2])
   tab.type("Share of the eggs for Orchard", "500")
   tab.click("13 years in Orchard")
   expect forecasts(tab)[0]
@@ -93,7 +94,7 @@ test "the forecast warns of an overlap, and the chart shows a boom" {
 }
 
 test "the plan's return adds up its clutches" {
-  tab = helpers.open_game(helpers.overlapping_generations()[..1])
+  tab = open_game(overlapping_generations()[..1])
   tab.click("Add a cycle in Orchard")
 
   // In 1836, 654 lay 2,616. They feed a boom that eats 82, so in 1837, 482 lay 2,024.
@@ -101,7 +102,7 @@ test "the plan's return adds up its clutches" {
 }
 
 test "a wood's room and its tips count what's already buried there" {
-  tab = helpers.open_game(helpers.overlapping_generations()[..2])
+  tab = open_game(overlapping_generations()[..2])
   expect tab.texts(css("#plan-orchard .room")) == ["Room for 2,750"]
   expect tab.attribute(css("#plan-orchard .term:nth-child(3) input"), "data-tip")
     == "1827: Wrens eat up to 338. Each survivor lays 1.4 eggs."
@@ -118,7 +119,7 @@ fn gold_above_birds(tab: BrowserTab, term: Int, eggs: Int) -> F64 {
 }
 
 test "a small clutch that's sheltered by a large brood shows its survivors in gold" {
-  tab = helpers.open_game(helpers.overlapping_generations()[..2])
+  tab = open_game(overlapping_generations()[..2])
   tab.type("Share of the eggs for Orchard", "140")
   tab.click("13 years in Orchard")
   wait(1s)
@@ -127,8 +128,8 @@ test "a small clutch that's sheltered by a large brood shows its survivors in go
 }
 
 test "a column's gold is what really survives, with or without company or a boom" {
-  earlier = helpers.overlapping_generations()[..2]
-  tab = helpers.open_game(earlier)
+  earlier = overlapping_generations()[..2]
+  tab = open_game(earlier)
   eggs = each(1, 60, 140, 300, 531)
   tab.type("Share of the eggs for Orchard", "{eggs}")
   wait(1s)
@@ -146,7 +147,7 @@ test "a column's gold is what really survives, with or without company or a boom
 }
 
 test "the arrow keys show a column's tip, which alone says how large its company is" {
-  tab = helpers.open_game(helpers.overlapping_generations()[..2])
+  tab = open_game(overlapping_generations()[..2])
   tab.press_in("12 years in Orchard", "right")
   wait(1s)
   expect tab.texts(role(:tooltip))
@@ -163,7 +164,7 @@ test "the pointer shows a column's tip, even if another cycle has taken its term
 }
 
 test "a commission is marked on each of its own wood's charts, and its tip says what's wanted" {
-  tab = helpers.open_game(helpers.burials(["O 400/17", "O 1,428/17"]))
+  tab = open_game(burials(["O 400/17", "O 1,428/17"]))
   expect tab.texts(css("#plan-orchard .term:has(.wanted)")) == ["13", "17"]
   expect tab.count(css(".term .wanted")) == 2
   expect tab.attribute("13 years in Orchard", "data-tip")
@@ -174,12 +175,12 @@ test "a commission is marked on each of its own wood's charts, and its tip says 
 
 test "a commission's tip says when its term is too short to count" {
   (term, ending) = each((12, "300 survivors."), (13, "but a term under 10 years doesn't count."))
-  tab = helpers.open_game(helpers.burials(["O 400/17", "O 1,428/8", "O 1,000/{term}"]))
+  tab = open_game(burials(["O 400/17", "O 1,428/8", "O 1,000/{term}"]))
   expect (tab.attribute("{22 - term} years in Orchard", "data-tip") else "").ends_with(ending)
 }
 
 test "an egg field shows commas, and takes a number with or without them" {
-  tab = helpers.open_game(helpers.perfect_game()[..27])
+  tab = open_game(perfect_game()[..27])
   expect tab.value("Eggs in Old Forest") == "1,800,000"
   expect not tab.overflows_horizontally("Eggs in Old Forest")
   for (typed, kept) in [
@@ -218,7 +219,7 @@ test "a number that's being typed isn't used for a game that another tab has cha
   tab = open_tab("/")
   tab.click("Add a cycle in Orchard")
   tab.type("Eggs in Orchard, cycle 2", "30")
-  tab.store(:local, "journal", helpers.saved_text(helpers.burials(["O 400/17"])))
+  tab.store(:local, "journal", saved_text(burials(["O 400/17"])))
   expect tab.is_enabled("Bury 1,428 eggs") and tab.value("Eggs in Orchard") == "1,428"
 }
 
@@ -234,7 +235,7 @@ test "a forecast speaks of one cicada in the singular" {
     "1 emerges here"
   )
 
-  crowded = helpers.open_game(helpers.overlapping_generations()[..2])
+  crowded = open_game(overlapping_generations()[..2])
   crowded.type("Share of the eggs for Orchard", "4")
   crowded.click("13 years in Orchard")
   expect forecasts(crowded)[0].contains("3 survive. 1 interbreeds and loses the beat. The rest lay")
@@ -263,7 +264,7 @@ test "a wood that can't follow a linked term says why, for as long as that's so"
 }
 
 test "a term that was linked in another generation leaves no wood behind" {
-  tab = helpers.open_game(helpers.burials(["O 400/17"]))
+  tab = open_game(burials(["O 400/17"]))
   tab.click("16 years in Orchard")
   tab.click("Take back")
   tab.click("Add a cycle in Orchard")

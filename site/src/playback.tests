@@ -1,7 +1,9 @@
 import test_tabs { css, open_tab, wait }
 import ./dynasty { Clutch }
-import ./helpers { QuietSpeaker, open_game, text_of }
 import ./journal { Journal }
+import ./support/games { clutch_in_each_wood, generations_to_hybrids, overlapping_generations }
+import ./support/listening { QuietSpeaker }
+import ./support/tabs { open_game, saved_text, text_of }
 
 with test_tabs, Speaker = QuietSpeaker {}
 
@@ -76,7 +78,7 @@ test "a burial in another tab replaces this one's half-made plan" {
 }
 
 test "hearing it all plays each summer again, and keeps the plan that was being made" {
-  tab = open_game(helpers.overlapping_generations())
+  tab = open_game(overlapping_generations())
   tab.click("5 years in Orchard")
   tab.click("Hear it all")
   expect text_of(tab, "#year") == "1804" and text_of(tab, "#record") == "0"
@@ -128,7 +130,7 @@ test "a summer plays on when another tab only buries its eggs" {
   tab = open_game([])
   tab.click("Bury 400 eggs")
   wait(3s)
-  tab.store(:local, "journal", helpers.saved_text(helpers.overlapping_generations()))
+  tab.store(:local, "journal", saved_text(overlapping_generations()))
   wait(1s)
   expect Speaker.sounds == 1 and text_of(tab, "#year") == "1820"
   wait(1m)
@@ -159,7 +161,7 @@ test "a new game cuts a summer short" {
 }
 
 test "hybrids are heard when they emerge" {
-  tab = open_game(helpers.generations_to_hybrids())
+  tab = open_game(generations_to_hybrids())
   tab.click("Hear it all")
   wait(1m)
 
@@ -178,7 +180,7 @@ fn sounds_the_same(one: [F32], other: [F32]) -> Bool {
 }
 
 test "the speaker gets the whole summer, from all four woods" {
-  generations: List<List<Clutch>> = [helpers.clutch_in_each_wood()]
+  generations: List<List<Clutch>> = [clutch_in_each_wood()]
   tab = open_game(generations)
   tab.click("Hear it all")
   wait(1m)
@@ -190,7 +192,7 @@ test "the speaker gets the whole summer, from all four woods" {
 }
 
 test "there's a sound in just the years when a brood is above ground" {
-  tab = open_game(helpers.overlapping_generations())
+  tab = open_game(overlapping_generations())
   tab.click("Hear it all")
   while tab.is_visible("Skip") {
     expect Speaker.sounds == if text_of(tab, "#year") is "1820" | "1824" | "1837" { 1 } else { 0 }
@@ -201,7 +203,7 @@ test "there's a sound in just the years when a brood is above ground" {
 }
 
 test "a chorus that's saved while the years play has all of them" {
-  tab = open_game(helpers.overlapping_generations()[..1])
+  tab = open_game(overlapping_generations()[..1])
   tab.click("Hear it all")
   tab.click("Save the chorus")
   wait(1s)

@@ -1,27 +1,10 @@
 // One press on a control does what it says, whatever was typed or pointed at before.
 import test_tabs { BrowserTab, css, role, wait }
-import ./helpers { burials, open_desk, open_phone, saved_in, scroll_to, standings_in }
+import ./support/games { burials }
+import ./support/pointers { Pointer, press_once, scroll_to }
+import ./support/tabs { open_desk, open_phone, saved_in, standings_in }
 
 with test_tabs
-
-type Pointer = mouse | finger
-
-// Presses whatever is where the target's middle is now, even if the target then moves.
-fn press_once(tab: BrowserTab, target: Str, pointer: Pointer = :mouse) {
-  box = tab.bounding_box(target)
-  (x, y) = (box.width / 2.0, box.height / 2.0)
-  match pointer {
-    :mouse => {
-      tab.point_at(target, x, y)
-      tab.pointer_down()
-      tab.pointer_up()
-    }
-    :finger => {
-      tab.finger_down(target, x, y)
-      tab.finger_up()
-    }
-  }
-}
 
 test "one click on Add a cycle takes the number that was typed, and splits it" {
   tab = open_desk([])

@@ -1,7 +1,9 @@
 // How a ride treats commissions.
 import test_tabs { BrowserTab, becomes_true, open_tab, wait }
-import ./helpers { QuietSpeaker, burials, open_game, saved_in, standings_in, text_of }
 import ./speaker { Speaker }
+import ./support/games { burials, clutches }
+import ./support/listening { QuietSpeaker }
+import ./support/tabs { open_game, saved_in, standings_in, text_of }
 
 with test_tabs, Speaker = QuietSpeaker {}
 
@@ -27,7 +29,7 @@ test "a ride stops before habit spoils a commission, and the next ride buries th
   expect standings_in(tab)[2] == "Open with 0" and saved_in(tab).generations.size == 3
 
   tab.click("Let it ride")
-  expect saved_in(tab).generations[3] == helpers.clutches("O 2,850/3; W 424/3")
+  expect saved_in(tab).generations[3] == clutches("O 2,850/3; W 424/3")
   tab.click("Skip")
   expect text_of(tab, "#year") == "1854" and standings_in(tab)[2] == "Missed with 0"
 }

@@ -2,9 +2,11 @@
 import json
 import test_tabs { BrowserTab, css, open_tab, wait }
 import ./broods { Term }
-import ./helpers { QuietSpeaker, open_game, overlapping_generations, saved_in, text_of }
 import ./journal { Journal }
 import ./speaker { Speaker }
+import ./support/games { burials, overlapping_generations }
+import ./support/listening { QuietSpeaker }
+import ./support/tabs { bury_and_skip, open_game, saved_in, saved_text, text_of }
 import ./woods { Wood }
 
 with test_tabs, Speaker = QuietSpeaker {}
@@ -12,7 +14,7 @@ with test_tabs, Speaker = QuietSpeaker {}
 // A tab that's frozen in the background isn't told of other tabs' saves.
 test "a tab that has missed three burials doesn't erase them" {
   tab = open_game([])
-  newer = helpers.saved_text(overlapping_generations())
+  newer = saved_text(overlapping_generations())
   tab.store(:local, "journal", newer, is_heard: false)
   tab.click("Bury 400 eggs")
   expect tab.stored(:local, "journal") == newer
@@ -167,6 +169,6 @@ test "a saved plan with a vast number of eggs gives way to habit" {
   tab.store(:local, "draft", draft.replace("VAST", eggs))
   tab.reload()
   expect tab.value("Eggs in Orchard") == "400" and tab.is_checked("17 years in Orchard")
-  helpers.bury_and_skip(tab)
-  expect saved_in(tab).generations == helpers.burials(["O 400/17"])
+  bury_and_skip(tab)
+  expect saved_in(tab).generations == burials(["O 400/17"])
 }

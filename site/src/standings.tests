@@ -1,7 +1,7 @@
 import ./broods { Term }
-import ./helpers { burials, clutches }
 import ./journal { Journal }
 import ./plans { Plan }
+import ./support/games { burials, clutches, perfect_game }
 import ./woods { Wood }
 
 fn after(generations: [Str]) -> Dynasty { Journal { generations: burials(generations) }.replay() }
@@ -65,7 +65,7 @@ test "a forecast comes true, whatever is buried later in other woods" (
   later: Edits,
 ) {
   set_time_limit(120s)
-  past = helpers.perfect_game()[..start % 28]
+  past = perfect_game()[..start % 28]
   dynasty = Journal { generations: past }.replay()
   planned = edited(dynasty, now)
   for foretold in all(dynasty, planned).filter(it => not it.is_decided()) {

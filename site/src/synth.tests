@@ -1,11 +1,11 @@
 import codec
 import sha256
 import ./broods { Brood, Term }
-import ./commissions { Commission }
 import ./dynasty { Clutch }
 import ./feast { Count }
-import ./helpers { burials, call_heard, last_notes }
 import ./journal { Journal }
+import ./support/games { burials, generations_to_hybrids, perfect_game }
+import ./support/listening { call_heard, last_notes }
 
 fn swarm(wood: Wood, term: Term, eaten: u32, survivors: u32) -> Swarm {
   brood = Brood { laid: 1901 - term, term, size: Int(eaten) + survivors }
@@ -134,8 +134,8 @@ test "a year that has no commission sounds as it always has, sample for sample" 
   (year, generations, expected) = each(
     (1819, burials(["O 400/17"]), "f8d2140805446763"),
     (1837, burials(["O 400/17", "O 1,428/17"]), "6ec6ccf4572489f4"),
-    (1851, helpers.generations_to_hybrids(), "fef546a48c6ece0f"),
-    (1933, helpers.perfect_game(), "72e27905706c280d"),
+    (1851, generations_to_hybrids(), "fef546a48c6ece0f"),
+    (1933, perfect_game(), "72e27905706c280d"),
   )
   recording = record(summer_in(year, generations))
   expect fingerprint(recording.left + recording.right) == expected
@@ -144,7 +144,7 @@ test "a year that has no commission sounds as it always has, sample for sample" 
 test "a commission's chorus is as it always was, and its call adds under a second and a half" {
   (year, generations, size, expected) = each(
     (1820, burials(["O 400/17"]), 88_608, "4d6dba2da80465cc"),
-    (2024, helpers.perfect_game(), 262_656, "03e2e7ce47f9a6ed"),
+    (2024, perfect_game(), 262_656, "03e2e7ce47f9a6ed"),
   )
   recording = record(summer_in(year, generations))
   expect fingerprint(recording.left[..size] + recording.right[..size]) == expected
@@ -212,7 +212,7 @@ test "the call stands out after the smallest summer and the largest" {
   expect last_notes(smallest).all(it => volume(it) > 10.0 * chorus)
 
   // Each note is about as strong as that whole chorus was, and has silence around it.
-  summer = summer_in(2024, helpers.perfect_game())
+  summer = summer_in(2024, perfect_game())
   largest = record(summer).right
   expect summer.emerged() == 2_043_750 and call_heard(largest) == "rising"
   expect last_notes(largest).all(it => volume(it) > 0.7 * volume(largest[..262_656]))

@@ -1,8 +1,9 @@
 import ./broods { Brood, Term, Year }
 import ./dynasty { Clutch }
-import ./helpers
 import ./journal { Journal }
 import ./summers { Summer, Swarm }
+import ./support/games { burials, habit_for, overlapping_generations }
+import ./support/listening { call_heard }
 
 fn orchard_swarm(laid: Year, term: Term, size: u16, eaten: u16) -> Swarm {
   Swarm { wood: :orchard, emergence: Brood { laid, term, size }.emerge(laid + term, eaten) }
@@ -15,7 +16,7 @@ fn has_sample(file: [u8], at: Int, sample: F32) -> Bool {
 }
 
 test "the chorus has each year's own sound, sample for sample, and nothing more" {
-  file = chorus(Journal { generations: helpers.overlapping_generations() }.replay())
+  file = chorus(Journal { generations: overlapping_generations() }.replay())
   swarms = [
     orchard_swarm(1803, 17, 400, 60),
     orchard_swarm(1820, 4, 428, 96),
@@ -39,10 +40,10 @@ test "the chorus has each commission's call at the end of its year, and no other
   set_time_limit(240s)
   (generations, expected): (List<List<Clutch>>, List<Text>) = each(
     (
-      helpers.burials(["O 400/17", "O 1,428/17", "O 540/13; O 900/17", ""]),
+      burials(["O 400/17", "O 1,428/17", "O 540/13; O 900/17", ""]),
       ["1820 rising", "1850 rising", "1854 falling"],
     ),
-    (helpers.habit_for(13), ["1820 rising", "1854 rising"]),
+    (habit_for(13), ["1820 rising", "1854 rising"]),
   )
   dynasty = Journal { generations }.replay()
   file = chorus(dynasty)
@@ -51,7 +52,7 @@ test "the chorus has each commission's call at the end of its year, and no other
   var heard = List<Text>(), start = 0
   for year in 1804..=dynasty.year {
     end = start + synth.record(summers.summer_of(dynasty, year)).left.size
-    call = helpers.call_heard(left[start..end])
+    call = call_heard(left[start..end])
     if call != "none" { heard.push("{year} {call}") }
     start = end
   }
