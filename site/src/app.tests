@@ -1,5 +1,5 @@
 import test_tabs { css, open_tab, role, wait }
-import ./support/games { overlapping_generations }
+import ./support/games { overlap_game }
 import ./support/tabs { open_game }
 
 with test_tabs
@@ -15,7 +15,7 @@ test "the rules open and close" {
 }
 
 test "the page fits a phone and a tablet" {
-  tab = open_game(overlapping_generations())
+  tab = open_game(overlap_game)
   for width in [340, 390, 620, 820, 1150] {
     tab.resize(width, 800)
     expect not tab.overflows_horizontally(css("html"))
@@ -24,13 +24,13 @@ test "the page fits a phone and a tablet" {
 
 test "random clicks and keys never break the page" {
   set_time_limit(120s)
-  tab = open_game(overlapping_generations()[..each(0, 3)])
+  tab = open_game(overlap_game[..each(0, 3)])
   tab.run_random_steps(60)
 }
 
 // The waveform's tips are left out. They repeat each summer's report, which Hear it all shows.
 test "each tip is on a control, and shows when Tab comes to it" {
-  tab = open_game(overlapping_generations())
+  tab = open_game(overlap_game)
   expect tab.count(css("[data-tip]:not(button, input, .track g)")) == 0
 
   var shown = 0

@@ -1,6 +1,6 @@
 import test_tabs { BrowserTab, css, wait }
 import ./speaker { Speaker }
-import ./support/games { burials, perfect_game }
+import ./support/games { perfect_game }
 import ./support/listening { QuietSpeaker }
 import ./support/tabs { bury_and_skip, open_game, standings_in, text_of }
 
@@ -49,7 +49,7 @@ test "one egg fewer leaves it open, and then missed" {
 }
 
 test "the counts follow every edit" {
-  tab = open_game(burials(["O 400/17", "O 1,428/17"]))
+  tab = open_game(["O 400/17", "O 1,428/17"])
   tab.type("Share of the eggs for Orchard", "900")
   expect text_of(tab, ".next .standing") == "Open with 0 | On course with 660"
   tab.click("Add a cycle in Orchard")
@@ -64,7 +64,7 @@ test "the counts follow every edit" {
 
 test "while years play, the results are those of the year on show" {
   set_time_limit(120s)
-  tab = open_game(burials(["O 400/17", "O 1,428/17", "O 540/13; O 3,210/17", ""]))
+  tab = open_game(["O 400/17", "O 1,428/17", "O 540/13; O 3,210/17", ""])
   expect tab.count(css(".commissions .mark-met")) == 3
   tab.click("Hear it all")
   while tab.is_visible("Skip") {
@@ -79,12 +79,12 @@ test "while years play, the results are those of the year on show" {
 }
 
 test "the last commission is shown alone" {
-  tab = open_game(perfect_game()[..27])
+  tab = open_game(perfect_game[..27])
   expect text_of(tab, ".next b") == "Commission of 2024"
 }
 
 test "the next two stay in sight on a phone, down to the last wood" {
-  tab = open_game(burials(["O 400/17", "O 1,428/17"]))
+  tab = open_game(["O 400/17", "O 1,428/17"])
   tab.resize(390, 700)
   for wood in ["Old Forest", "Hickory Ridge", "Orchard"] {
     tab.focus("Eggs in {wood}")

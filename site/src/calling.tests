@@ -1,7 +1,7 @@
 // When the page plays a closing call, and when it doesn't.
 import test_tabs { becomes_true, wait }
 import ./speaker { Speaker }
-import ./support/games { burials, habit_for }
+import ./support/games { habit_game }
 import ./support/listening { QuietSpeaker, call_heard }
 import ./support/tabs { open_game, standings_in, text_of }
 
@@ -40,7 +40,7 @@ test "nothing is heard once the birds have eaten everyone, but one survivor make
 
 test "hearing all of habit's game has its two rising calls, and no other" {
   set_time_limit(240s)
-  tab = open_game(habit_for(13))
+  tab = open_game(habit_game(13))
   tab.click("Hear it all")
   wait(2m)
 
@@ -49,7 +49,7 @@ test "hearing all of habit's game has its two rising calls, and no other" {
 }
 
 test "the year stays on show, and sounding, until its call is done" {
-  tab = open_game(burials(["O 400/17", "O 1,428/17"]))
+  tab = open_game(["O 400/17", "O 1,428/17"])
   tab.click("Hear it all")
 
   // The summer of 1820 starts at 2,570 ms, and its recording lasts 3,309.
@@ -69,7 +69,7 @@ test "a ride has the calls" {
 }
 
 test "opening the page plays nothing, and hearing it all plays each call once" {
-  tab = open_game(burials(["O 400/17", "O 1,428/17", "O 540/13; O 900/17", ""]))
+  tab = open_game(["O 400/17", "O 1,428/17", "O 540/13; O 900/17", ""])
   wait(10s)
   expect endings().is_empty() and text_of(tab, "#year") == "1854"
   expect text_of(tab, ".result") == "Orchard commission: missed with 315 of 600."

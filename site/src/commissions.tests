@@ -1,9 +1,6 @@
 import ./dynasty { Dynasty }
-import ./journal { Journal }
 import ./summers
-import ./support/games { burials, perfect_game }
-
-fn after(generations: [Str]) -> Dynasty { Journal { generations: burials(generations) }.replay() }
+import ./support/games { after, clutches, perfect_game }
 
 fn count(dynasty: Dynasty, commission: Commission) -> Count {
   commission.count_in(dynasty.colony(commission.wood).history)
@@ -25,8 +22,8 @@ test "reaching the figure meets a commission, and one fewer misses it" {
 }
 
 test "each commission adds half the starting room, in time for that summer's eggs" {
-  divided = ["O 400/17", "O 1,428/17", "O 540/13; O 3,210/17"]
-  expect after(divided).year == 1850 and after(divided).colony(:orchard).free_room() == 1790
+  divided = after(["O 400/17", "O 1,428/17", "O 540/13; O 3,210/17"])
+  expect divided.year == 1850 and divided.colony(:orchard).free_room() == 1790
   later = after(["O 400/17", "O 1,428/17", "O 540/13; O 3,210/17", ""])
   expect later.year == 1854 and years_met(later) == [1820, 1850, 1854] and later.eggs == 11_025
   expect later.colonies.map(it => it.room()) == [6250, 15_000, 100_000, 1_200_000]
@@ -68,8 +65,7 @@ test "survivors in another wood or another year count for nothing" {
 }
 
 test "one game can meet all ten, and win" {
-  journal = Journal { generations: perfect_game() }
-  end = journal.replay()
+  end = after(perfect_game)
   expect end.year == 2024 and years_met(end).size == 10
   expect summers.year_won(summers.all_summers(end)) == 1933
   expect survivors(end) == 1_367_690 and count(end, :tenth) == 1_160_000
@@ -77,5 +73,5 @@ test "one game can meet all ten, and win" {
 
   // No clutch was refused for want of room.
   own = end.colonies.flat_map(it => it.history).filter(it => not it.brood.is_hybrid)
-  expect own.size == journal.generations.sum(it => it.size)
+  expect own.size == perfect_game.sum(it => clutches(it).size)
 }

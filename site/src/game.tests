@@ -1,5 +1,5 @@
 import test_tabs { becomes_true, css, wait }
-import ./support/games { burials, habit_for, overlapping_generations, perfect_game }
+import ./support/games { habit_game, overlap_game, perfect_game }
 import ./support/tabs { bury_and_skip, open_game, standings_in, text_of }
 
 with test_tabs
@@ -53,7 +53,7 @@ test "the verdict says that they're still singing only if some survived the summ
   )
 
   // The overlap of 2022 leaves hybrids who are due after the end.
-  tab = open_game(habit_for(12) + burials(["O 1,000/15; O 1,000/13", "O 1,000/2"]))
+  tab = open_game(habit_game(12) + ["O 1,000/15; O 1,000/13", "O 1,000/2"])
   expect text_of(tab, "#year") == "2022" and text_of(tab, "#nymphs") == "272"
   for wood in ["Willow Creek", "Orchard"] { tab.type("Share of the eggs for {wood}", "0") }
 
@@ -66,7 +66,7 @@ test "the verdict says that they're still singing only if some survived the summ
 }
 
 test "a new game asks first, and stops the years that are playing" {
-  tab = open_game(overlapping_generations())
+  tab = open_game(overlap_game)
   tab.click("New game")
   tab.click("Cancel")
   expect text_of(tab, "#year") == "1837"
@@ -127,14 +127,14 @@ test "skipping ends a ride" {
 }
 
 test "a generation may bury nothing while older broods are underground" {
-  tab = open_game(overlapping_generations()[..2])
+  tab = open_game(overlap_game[..2])
   tab.type("Share of the eggs for Orchard", "0")
   bury_and_skip(tab)
   expect tab.is_visible("You have 3,570 eggs to invest")
 }
 
 test "the verdict says how many commissions were met" {
-  tab = open_game(perfect_game())
+  tab = open_game(perfect_game)
   expect tab.is_visible("A million voices, first heard in 1933")
   expect text_of(tab, "#tally") == "You met 10 of 10 commissions."
   expect tab.has_text(css("#report"), "1,367,690 survived.")
@@ -142,7 +142,7 @@ test "the verdict says how many commissions were met" {
 }
 
 test "a game that ends early has missed the rest of its commissions" {
-  tab = open_game(burials(["O 400/17", "F 1,428/3"]))
+  tab = open_game(["O 400/17", "F 1,428/3"])
   expect text_of(tab, "#tally") == "You met 1 of 10 commissions."
   expect standings_in(tab) == ["Met with 340"] + List<Text>.filled(9, "Missed")
 }

@@ -1,9 +1,8 @@
 import ./broods { Term }
-
-fn clutch(wood: Wood, term: Term, eggs: u32) -> Clutch { Clutch { wood, term, eggs } }
+import ./support/games { after, journal_of }
 
 test "time runs on past a brood that's all eaten, to the next summer with eggs" {
-  journal = Journal { generations: [[clutch(:orchard, 17, 300), clutch(:creek, 5, 100)]] }
+  journal = journal_of(["O 300/17; W 100/5"])
   dynasty = journal.replay()
   expect dynasty.year == 1820 and dynasty.eggs == 1008
   expect dynasty.colony(:creek).history.map(it => it.eaten) == [100]
@@ -13,16 +12,14 @@ test "time runs on past a brood that's all eaten, to the next summer with eggs" 
 }
 
 test "a dynasty ends when its last brood is eaten" {
-  dynasty = Journal { generations: [[clutch(:forest, 9, 400)]] }.replay()
+  dynasty = after(["F 400/9"])
   expect dynasty.year == 1812 and dynasty.is_extinct() and dynasty.is_over()
 }
 
-test "eggs that aren't buried are lost" {
-  expect Journal { generations: [[clutch(:orchard, 17, 100)]] }.replay().eggs == 168
-}
+test "eggs that aren't buried are lost" { expect after(["O 100/17"]).eggs == 168 }
 
 test "a journal can't spend eggs that it never had" {
-  journal = Journal { generations: [[clutch(:orchard, 17, 400), clutch(:orchard, 13, 1)]] }
+  journal = journal_of(["O 400/17; O 1/13"])
   expect journal.replay(until: 1804).nymphs() == 400
 }
 

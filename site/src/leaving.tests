@@ -1,6 +1,6 @@
 // However an egg field is left, it then shows the eggs that its cycle will bury.
 import test_tabs { BrowserTab, css, role }
-import ./support/games { burials, clutches }
+import ./support/games { clutches }
 import ./support/pointers { scroll_to, scrolled, touch }
 import ./support/tabs { bury_and_skip, eggs_shown, open_phone, saved_in, slider_of }
 import ./woods { Wood }
@@ -8,7 +8,7 @@ import ./woods { Wood }
 with test_tabs
 
 // Habit's plan has 3,750 eggs in the Orchard, which is full, and 1,617 in Willow Creek.
-fn open_1837() -> BrowserTab { open_phone(burials(["O 400/17", "O 1,428/17"])) }
+fn open_1837() -> BrowserTab { open_phone(["O 400/17", "O 1,428/17"]) }
 
 fn empty(tab: BrowserTab, field: Str) {
   tab.press_in(field, "ctrl+a")

@@ -1,7 +1,5 @@
 import test_tabs { becomes_true, css }
-import ./support/games {
-  burials, clutch_in_each_wood, generations_to_hybrids, overlapping_generations,
-}
+import ./support/games { four_woods_game, hybrid_game, overlap_game }
 import ./support/tabs { open_game, text_of }
 
 with test_tabs
@@ -12,7 +10,7 @@ test "a new game has nothing to read or hear" {
 }
 
 test "the ledger accounts for every brood, from the latest" {
-  tab = open_game(overlapping_generations())
+  tab = open_game(overlap_game)
   expect tab.texts(css(".ledger tbody tr")) == [
     "1837 Orchard 1820 17 years 1,000 100 900 3,150",
     "1837 Orchard 1824 13 years 500 50 450 1,020",
@@ -24,7 +22,7 @@ test "the ledger accounts for every brood, from the latest" {
 }
 
 test "the ledger and the report count all four woods" {
-  tab = open_game([clutch_in_each_wood()])
+  tab = open_game(four_woods_game)
   expect tab.texts(css(".ledger tbody tr")) == [
     "1820 Orchard 1803 17 years 130 60 70 294",
     "1820 Willow Creek 1803 17 years 110 110 0 0",
@@ -38,7 +36,7 @@ test "the ledger and the report count all four woods" {
 }
 
 test "hybrids are in the ledger too" {
-  tab = open_game(generations_to_hybrids())
+  tab = open_game(hybrid_game)
   expect tab.texts(css(".ledger tbody tr"))[..4] == [
     "1853 Orchard 1837 16 years, hybrid 75 75 0 0",
     "1852 Orchard 1837 15 years, hybrid 150 60 90 342",
@@ -48,7 +46,7 @@ test "hybrids are in the ledger too" {
 }
 
 test "the waveform has a burst for each summer, and a dot for each brood to come" {
-  tab = open_game(overlapping_generations())
+  tab = open_game(overlap_game)
   expect tab.count(css(".survived")) == 3 and tab.count(css(".due")) == 3
   expect tab.attribute(css(".track g + .due"), "d") == "M1851 0h0"
   for (part, reach) in [("emerged", "4.9"), ("survived", "4.7")] {
@@ -58,7 +56,7 @@ test "the waveform has a burst for each summer, and a dot for each brood to come
 }
 
 test "the saved chorus is sixteen years of exact silence, and then a summer" {
-  tab = open_game(overlapping_generations()[..1])
+  tab = open_game(overlap_game[..1])
   tab.click("Save the chorus")
   expect becomes_true(10s, () => tab.downloads().size == 1)
   file = tab.downloads()[0]
@@ -72,7 +70,7 @@ test "the saved chorus is sixteen years of exact silence, and then a summer" {
 }
 
 test "the timeline marks each commission, with a shape for how it stands" {
-  tab = open_game(burials(["O 400/17", "O 1,428/17", "O 900/17; O 540/13"]))
+  tab = open_game(["O 400/17", "O 1,428/17", "O 900/17; O 540/13"])
   statuses = ["Met", "Met", "Open", "Open"]
   for at, title in ["1820 Orchard", "1850 Orchard", "1854 Orchard", "1891 Willow Creek"] {
     expect tab.attribute(css(".track li:nth-child({at + 1})"), "aria-label")

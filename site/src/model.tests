@@ -5,7 +5,7 @@ import ./commissions { Commission }
 import ./dynasty { Clutch, Dynasty }
 import ./journal { Journal }
 import ./summers
-import ./support/games { perfect_game }
+import ./support/games { journal_of, perfect_game }
 import ./woods { Wood }
 
 const starting_rooms: List<Int> = [2_500, 15_000, 100_000, 1_200_000]
@@ -222,7 +222,7 @@ test "the model gives the figures that the page's tests expect of the opening" {
 }
 
 test "the game that meets all ten commissions agrees with the model, year by year" {
-  journal = Journal { generations: perfect_game() }
+  journal = journal_of(perfect_game)
   var model = Model { peak_year: 1814 }
   for clutches in journal.generations {
     for clutch in clutches { model.bury(Int(clutch.wood), clutch.term, clutch.eggs) }

@@ -1,6 +1,5 @@
 import test_tabs { BrowserTab, css, open_tab, role, wait }
-import ./journal { Journal }
-import ./support/games { burials, overlapping_generations, perfect_game }
+import ./support/games { after, overlap_game, perfect_game }
 import ./support/tabs { open_game, saved_text }
 
 with test_tabs
@@ -83,7 +82,7 @@ test "a wood can be split among three cycles, and joined again" {
 }
 
 test "the forecast warns of an overlap, and the chart shows a boom" {
-  tab = open_game(overlapping_generations()[..2])
+  tab = open_game(overlap_game[..2])
   tab.type("Share of the eggs for Orchard", "500")
   tab.click("13 years in Orchard")
   expect forecasts(tab)[0]
@@ -94,7 +93,7 @@ test "the forecast warns of an overlap, and the chart shows a boom" {
 }
 
 test "the plan's return adds up its clutches" {
-  tab = open_game(overlapping_generations()[..1])
+  tab = open_game(overlap_game[..1])
   tab.click("Add a cycle in Orchard")
 
   // In 1836, 654 lay 2,616. They feed a boom that eats 82, so in 1837, 482 lay 2,024.
@@ -102,7 +101,7 @@ test "the plan's return adds up its clutches" {
 }
 
 test "a wood's room and its tips count what's already buried there" {
-  tab = open_game(overlapping_generations()[..2])
+  tab = open_game(overlap_game[..2])
   expect tab.texts(css("#plan-orchard .room")) == ["Room for 2,750"]
   expect tab.attribute(css("#plan-orchard .term:nth-child(3) input"), "data-tip")
     == "1827: Wrens eat up to 338. Each survivor lays 1.4 eggs."
@@ -119,7 +118,7 @@ fn gold_above_birds(tab: BrowserTab, term: Int, eggs: Int) -> F64 {
 }
 
 test "a small clutch that's sheltered by a large brood shows its survivors in gold" {
-  tab = open_game(overlapping_generations()[..2])
+  tab = open_game(overlap_game[..2])
   tab.type("Share of the eggs for Orchard", "140")
   tab.click("13 years in Orchard")
   wait(1s)
@@ -128,13 +127,13 @@ test "a small clutch that's sheltered by a large brood shows its survivors in go
 }
 
 test "a column's gold is what really survives, with or without company or a boom" {
-  earlier = overlapping_generations()[..2]
+  earlier = overlap_game[..2]
   tab = open_game(earlier)
   eggs = each(1, 60, 140, 300, 531)
   tab.type("Share of the eggs for Orchard", "{eggs}")
   wait(1s)
   for term in 1..=17 {
-    var orchard = copy Journal { generations: earlier }.replay().colony(:orchard)
+    var orchard = copy after(earlier).colony(:orchard)
     orchard.bury(eggs, term)
     for _ in 0..term { orchard = orchard.next_year() }
 
@@ -147,7 +146,7 @@ test "a column's gold is what really survives, with or without company or a boom
 }
 
 test "the arrow keys show a column's tip, which alone says how large its company is" {
-  tab = open_game(overlapping_generations()[..2])
+  tab = open_game(overlap_game[..2])
   tab.press_in("12 years in Orchard", "right")
   wait(1s)
   expect tab.texts(role(:tooltip))
@@ -164,7 +163,7 @@ test "the pointer shows a column's tip, even if another cycle has taken its term
 }
 
 test "a commission is marked on each of its own wood's charts, and its tip says what's wanted" {
-  tab = open_game(burials(["O 400/17", "O 1,428/17"]))
+  tab = open_game(["O 400/17", "O 1,428/17"])
   expect tab.texts(css("#plan-orchard .term:has(.wanted)")) == ["13", "17"]
   expect tab.count(css(".term .wanted")) == 2
   expect tab.attribute("13 years in Orchard", "data-tip")
@@ -175,12 +174,12 @@ test "a commission is marked on each of its own wood's charts, and its tip says 
 
 test "a commission's tip says when its term is too short to count" {
   (term, ending) = each((12, "300 survivors."), (13, "but a term under 10 years doesn't count."))
-  tab = open_game(burials(["O 400/17", "O 1,428/8", "O 1,000/{term}"]))
+  tab = open_game(["O 400/17", "O 1,428/8", "O 1,000/{term}"])
   expect (tab.attribute("{22 - term} years in Orchard", "data-tip") else "").ends_with(ending)
 }
 
 test "an egg field shows commas, and takes a number with or without them" {
-  tab = open_game(perfect_game()[..27])
+  tab = open_game(perfect_game[..27])
   expect tab.value("Eggs in Old Forest") == "1,800,000"
   expect not tab.overflows_horizontally("Eggs in Old Forest")
   for (typed, kept) in [
@@ -219,7 +218,7 @@ test "a number that's being typed isn't used for a game that another tab has cha
   tab = open_tab("/")
   tab.click("Add a cycle in Orchard")
   tab.type("Eggs in Orchard, cycle 2", "30")
-  tab.store(:local, "journal", saved_text(burials(["O 400/17"])))
+  tab.store(:local, "journal", saved_text(["O 400/17"]))
   expect tab.is_enabled("Bury 1,428 eggs") and tab.value("Eggs in Orchard") == "1,428"
 }
 
@@ -235,7 +234,7 @@ test "a forecast speaks of one cicada in the singular" {
     "1 emerges here"
   )
 
-  crowded = open_game(overlapping_generations()[..2])
+  crowded = open_game(overlap_game[..2])
   crowded.type("Share of the eggs for Orchard", "4")
   crowded.click("13 years in Orchard")
   expect forecasts(crowded)[0].contains("3 survive. 1 interbreeds and loses the beat. The rest lay")
@@ -264,7 +263,7 @@ test "a wood that can't follow a linked term says why, for as long as that's so"
 }
 
 test "a term that was linked in another generation leaves no wood behind" {
-  tab = open_game(burials(["O 400/17"]))
+  tab = open_game(["O 400/17"])
   tab.click("16 years in Orchard")
   tab.click("Take back")
   tab.click("Add a cycle in Orchard")

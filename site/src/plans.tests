@@ -1,14 +1,11 @@
 import ./forecast
 import ./journal { Journal }
+import ./support/games { after, clutches }
 
 fn eggs_in(plan: Plan) -> List<Int> { plan.clutches.map(it => Int(it.eggs)) }
 
 // It's 1833, and there are 4,345 eggs. The commission of 1820 has given the Orchard room for 3,750.
-fn third_generation() -> Dynasty {
-  first = Clutch { wood: :orchard, term: 17, eggs: 400 }
-  second = Clutch { wood: :orchard, term: 13, eggs: 1428 }
-  Journal { generations: [[first], [second]] }.replay()
-}
+fn third_generation() -> Dynasty { after(["O 400/17", "O 1,428/13"]) }
 
 test "by habit, eggs take their parents' term and overflow into the next wood" {
   plan = Plan.by_habit(third_generation())
@@ -16,25 +13,17 @@ test "by habit, eggs take their parents' term and overflow into the next wood" {
   expect plan.clutches.all(it => it.term == 13)
 }
 
-// In 1837, a 17-year brood in the orchard emerges with a 13-year one in `wood`.
-fn habit_after_overlap(seventeens: Count, thirteens: Count, wood: Wood) -> Term {
-  generations: List<List<Clutch>> = [
-    [Clutch { wood: :orchard, term: 17, eggs: 400 }],
-    [
-      Clutch { wood: :orchard, term: 17, eggs: seventeens },
-      Clutch { wood: :orchard, term: 4, eggs: 428 },
-    ],
-    [Clutch { wood, term: 13, eggs: thirteens }],
-  ]
-  Plan.by_habit(Journal { generations }.replay()).clutches[0].term
+// In 1837, a 17-year brood in the Orchard emerges with the 13-year one that's given.
+fn habit_after_overlap(seventeens: Count, thirteens: Str) -> Term {
+  Plan.by_habit(after(["O 400/17", "O {seventeens}/17; O 428/4", thirteens])).clutches[0].term
 }
 
 test "by habit, eggs take the term of the brood with the most survivors" {
-  expect habit_after_overlap(1000, 500, :orchard) == 17
-  expect habit_after_overlap(300, 500, :orchard) == 13
+  expect habit_after_overlap(1000, "O 500/13") == 17
+  expect habit_after_overlap(300, "O 500/13") == 13
 
   // The jays eat all of the larger brood, so it isn't a parent.
-  expect habit_after_overlap(300, 500, :creek) == 17
+  expect habit_after_overlap(300, "W 500/13") == 17
 }
 
 test "a clutch takes spare eggs before it takes another's" {
@@ -121,19 +110,14 @@ test "however a plan is edited, it can be buried and its forecasts come true" (s
 
 test "clutches that were edited by hand are restored only if they make a plan" {
   dynasty = third_generation()
-  var clutches = copy Plan.by_habit(dynasty).clutches
-  clutches[1].eggs -= 1
-  for (wood, term, eggs, is_plan) in [
-    (Wood.creek, 5, 1, true),
-    (Wood.creek, 5, 2, false),
-    (Wood.creek, 13, 1, false),
-    (Wood.orchard, 5, 1, false),
-  ] {
-    expect (Plan.restore(dynasty, clutches + [Clutch { wood, term, eggs }]) is not none) == is_plan
+  var saved = copy Plan.by_habit(dynasty).clutches
+  saved[1].eggs -= 1
+  for (extra, is_plan) in [("W 1/5", true), ("W 2/5", false), ("W 1/13", false), ("O 1/5", false)] {
+    expect (Plan.restore(dynasty, saved + clutches(extra)) is not none) == is_plan
   }
 
-  expect Plan.restore(dynasty, clutches[..3]) is none
-  expect Plan.restore(dynasty, clutches.reversed()) is none
+  expect Plan.restore(dynasty, saved[..3]) is none
+  expect Plan.restore(dynasty, saved.reversed()) is none
 }
 
 // Two of the largest overflow an Int.
@@ -142,17 +126,17 @@ type SavedEggs = plain(Count) | largest
 test "whatever numbers a save holds, its game and its plan can be opened and buried" (
   drawn: List<(Wood, Term, SavedEggs)>,
 ) {
-  clutches = drawn.map(((wood, term, saved)) => {
-    Clutch { wood, term, eggs: if saved is :plain(eggs) { eggs } else { Int.max_value() } }
+  saved = drawn.map(((wood, term, count)) => {
+    Clutch { wood, term, eggs: if count is :plain(eggs) { eggs } else { Int.max_value() } }
   })
 
-  dynasty = Journal { generations: [clutches] }.replay()
+  dynasty = Journal { generations: [saved] }.replay()
   expect dynasty.colonies.sum(colony => colony.history.sum(it => it.brood.size)) <= 400
 
   // A burial that's taken back is made into a plan too.
-  first = Journal {}.replay()
-  empty = Wood.all.map(wood => Clutch { wood, term: 17, eggs: 0 })
-  for plan in [Plan.restore(first, empty + clutches), some(Plan.for_clutches(first, clutches))] {
+  first = after([])
+  empty = clutches("O 0/17; W 0/17; H 0/17; F 0/17")
+  for plan in [Plan.restore(first, empty + saved), some(Plan.for_clutches(first, saved))] {
     var buried = copy first
     for clutch in plan?.to_bury() else [] { expect buried.bury(clutch) }
   }

@@ -1,7 +1,5 @@
 import test_tabs { css, open_tab, wait }
-import ./dynasty { Clutch }
-import ./journal { Journal }
-import ./support/games { clutch_in_each_wood, generations_to_hybrids, overlapping_generations }
+import ./support/games { four_woods_game, hybrid_game, overlap_game, summer_in }
 import ./support/listening { QuietSpeaker }
 import ./support/tabs { open_game, saved_text, text_of }
 
@@ -78,7 +76,7 @@ test "a burial in another tab replaces this one's half-made plan" {
 }
 
 test "hearing it all plays each summer again, and keeps the plan that was being made" {
-  tab = open_game(overlapping_generations())
+  tab = open_game(overlap_game)
   tab.click("5 years in Orchard")
   tab.click("Hear it all")
   expect text_of(tab, "#year") == "1804" and text_of(tab, "#record") == "0"
@@ -130,7 +128,7 @@ test "a summer plays on when another tab only buries its eggs" {
   tab = open_game([])
   tab.click("Bury 400 eggs")
   wait(3s)
-  tab.store(:local, "journal", saved_text(overlapping_generations()))
+  tab.store(:local, "journal", saved_text(overlap_game))
   wait(1s)
   expect Speaker.sounds == 1 and text_of(tab, "#year") == "1820"
   wait(1m)
@@ -161,7 +159,7 @@ test "a new game cuts a summer short" {
 }
 
 test "hybrids are heard when they emerge" {
-  tab = open_game(generations_to_hybrids())
+  tab = open_game(hybrid_game)
   tab.click("Hear it all")
   wait(1m)
 
@@ -180,19 +178,18 @@ fn sounds_the_same(one: [F32], other: [F32]) -> Bool {
 }
 
 test "the speaker gets the whole summer, from all four woods" {
-  generations: List<List<Clutch>> = [clutch_in_each_wood()]
-  tab = open_game(generations)
+  tab = open_game(four_woods_game)
   tab.click("Hear it all")
   wait(1m)
   expect Speaker.play.calls.size == 1
 
   played = Speaker.play.calls[0].args.recording
-  whole = synth.record(summers.summer_of(Journal { generations }.replay(), 1820))
+  whole = synth.record(summer_in(1820, four_woods_game))
   expect sounds_the_same(played.left, whole.left) and sounds_the_same(played.right, whole.right)
 }
 
 test "there's a sound in just the years when a brood is above ground" {
-  tab = open_game(overlapping_generations())
+  tab = open_game(overlap_game)
   tab.click("Hear it all")
   while tab.is_visible("Skip") {
     expect Speaker.sounds == if text_of(tab, "#year") is "1820" | "1824" | "1837" { 1 } else { 0 }
@@ -203,7 +200,7 @@ test "there's a sound in just the years when a brood is above ground" {
 }
 
 test "a chorus that's saved while the years play has all of them" {
-  tab = open_game(overlapping_generations()[..1])
+  tab = open_game(overlap_game[..1])
   tab.click("Hear it all")
   tab.click("Save the chorus")
   wait(1s)

@@ -1,6 +1,6 @@
 // One press on a control does what it says, whatever was typed or pointed at before.
 import test_tabs { BrowserTab, css, role, wait }
-import ./support/games { burials }
+import ./support/games { journal_of }
 import ./support/pointers { Pointer, press_once, scroll_to }
 import ./support/tabs { open_desk, open_phone, saved_in, standings_in }
 
@@ -24,14 +24,14 @@ test "one tap on the lower half of Bury buries the number that was typed" {
   tab.finger_up()
   expect tab.is_visible("Skip")
   tab.click("Skip")
-  expect saved_in(tab).generations == burials(["O 210/17"])
+  expect saved_in(tab) == journal_of(["O 210/17"])
   expect standings_in(tab)[0] == "Met with 150"
 }
 
 // It's 1837. The Orchard has two cycles of 1,875, Willow Creek has 1,000, and 617 eggs are spare.
 fn open_busy_plan(pointer: Pointer) -> BrowserTab {
-  generations = burials(["O 400/17", "O 1,428/17"])
-  tab = if pointer == :mouse { open_desk(generations) } else { open_phone(generations) }
+  game: List<Text> = ["O 400/17", "O 1,428/17"]
+  tab = if pointer == :mouse { open_desk(game) } else { open_phone(game) }
   tab.click("Add a cycle in Orchard")
   tab.type("Share of the eggs for Willow Creek", "1000")
   tab
@@ -65,12 +65,12 @@ test "a press after typing does just what it would have done after Enter" {
     scroll_to(tab, control)
     before = outcome(tab)
     press_once(tab, control, pointer: pointer)
-    after = outcome(tab)
-    expect after != before
+    pressed = outcome(tab)
+    expect pressed != before
     tab.store(:local, "draft", none)
     tab.store(:local, "are_terms_linked", none)
     tab.close()
-    after
+    pressed
   })
 
   expect outcomes[1] == outcomes[0]
@@ -135,7 +135,7 @@ test "a drag of the slider's thumb reaches it from under a column's tip" {
 
 test "no part of any tip comes between the pointer and the page" {
   set_time_limit(120s)
-  tab = open_desk(burials(["O 400/17", "O 1,428/17"]))
+  tab = open_desk(["O 400/17", "O 1,428/17"])
   tab.resize(each(1400, 600), 1000)
   tips = [
     "1 year in Orchard",

@@ -1,7 +1,7 @@
 // How a ride treats commissions.
 import test_tabs { BrowserTab, becomes_true, open_tab, wait }
 import ./speaker { Speaker }
-import ./support/games { burials, clutches }
+import ./support/games { clutches }
 import ./support/listening { QuietSpeaker }
 import ./support/tabs { open_game, saved_in, standings_in, text_of }
 
@@ -9,7 +9,7 @@ with test_tabs, Speaker = QuietSpeaker {}
 
 // In 1837, rides with some eggs for 17 years in the Orchard, and the rest of its room for 3.
 fn ride_from_1837(patient_eggs: Int) -> BrowserTab {
-  tab = open_game(burials(["O 400/17", "O 1,428/17"]))
+  tab = open_game(["O 400/17", "O 1,428/17"])
   tab.type("Share of the eggs for Willow Creek", "0")
   tab.click("Add a cycle in Orchard")
   tab.click("3 years in Orchard, cycle 2")

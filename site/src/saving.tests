@@ -4,7 +4,7 @@ import test_tabs { BrowserTab, css, open_tab, wait }
 import ./broods { Term }
 import ./journal { Journal }
 import ./speaker { Speaker }
-import ./support/games { burials, overlapping_generations }
+import ./support/games { journal_of, overlap_game }
 import ./support/listening { QuietSpeaker }
 import ./support/tabs { bury_and_skip, open_game, saved_in, saved_text, text_of }
 import ./woods { Wood }
@@ -14,7 +14,7 @@ with test_tabs, Speaker = QuietSpeaker {}
 // A tab that's frozen in the background isn't told of other tabs' saves.
 test "a tab that has missed three burials doesn't erase them" {
   tab = open_game([])
-  newer = saved_text(overlapping_generations())
+  newer = saved_text(overlap_game)
   tab.store(:local, "journal", newer, is_heard: false)
   tab.click("Bury 400 eggs")
   expect tab.stored(:local, "journal") == newer
@@ -29,27 +29,23 @@ table Move   | button: Str {
 }
 
 test "every move changes just the game that its tab shows, or else brings the tab up to date" {
-  shown = overlapping_generations()[..each(0, 2)]
-  newest = Journal {
-    peak_year: each(1814, 1818),
-    generations: overlapping_generations()[..each(0..=3)],
-  }
-
+  game = overlap_game[..each(0, 2)]
+  newest = Journal { ..journal_of(overlap_game[..each(0..=3)]), peak_year: each(1814, 1818) }
   move = each(Move.all)
-  tab = open_game(shown)
+  tab = open_game(game)
   if tab.is_disabled(css(move.button)) { return }
 
   tab.store(:local, "journal", json.encode(newest), is_heard: false)
   tab.click(css(move.button))
   if tab.is_visible("Start again") { tab.click("Start again") }
 
-  if newest != (Journal { generations: shown }) {
+  if newest != journal_of(game) {
     wait(10s)
     expect saved_in(tab) == newest and text_of(tab, "#year") == "{newest.replay().year}"
     return
   }
 
-  kept = saved_in(tab).generations
+  (shown, kept) = (journal_of(game).generations, saved_in(tab).generations)
   expect match move {
     :bury | :ride => kept.size == shown.size + 1 and kept[..shown.size] == shown
     :take_back => kept == shown[..shown.size - 1]
@@ -87,7 +83,7 @@ test "a ride buries nothing more once another tab has changed the game" {
   tab.click("Let it ride")
   wait(each(1s, 2565ms, 3s))
   ridden = saved_in(tab)
-  longer = Journal { generations: overlapping_generations() }
+  longer = journal_of(overlap_game)
   changes: List<Journal> =
     each([longer], [Journal { ..ridden, peak_year: 1818 }], [Journal {}], [Journal {}, ridden])
   for changed in changes { tab.store(:local, "journal", json.encode(changed)) }
@@ -97,7 +93,7 @@ test "a ride buries nothing more once another tab has changed the game" {
 }
 
 test "a plan that was taken back is still there after a reload" {
-  tab = open_game(overlapping_generations()[..2])
+  tab = open_game(overlap_game[..2])
   tab.click("Take back")
   tab.reload()
   expect tab.value("Eggs in Orchard") == "1,000" and tab.value("Eggs in Orchard, cycle 2") == "428"
@@ -129,7 +125,7 @@ fn desk(tab: BrowserTab) -> (Text, List<Text>, Bool) {
 
 test "however the plan is edited, a reload leaves it as it was" (edits: Edits) {
   set_time_limit(120s)
-  tab = open_game(overlapping_generations()[..2])
+  tab = open_game(overlap_game[..2])
   for change in edits { make_edit(tab, change) }
 
   before = desk(tab)
@@ -144,7 +140,7 @@ test "a plan outlasts its tab, but isn't used for another game or generation" {
   tab = open_tab("/")
   expect tab.is_checked("5 years in Orchard")
 
-  other = each(Journal { peak_year: 1818 }, Journal { generations: overlapping_generations()[..1] })
+  other = each(Journal { peak_year: 1818 }, journal_of(["O 400/17"]))
   tab.store(:local, "journal", json.encode(other))
   tab.reload()
   expect tab.is_checked("17 years in Orchard")
@@ -170,5 +166,5 @@ test "a saved plan with a vast number of eggs gives way to habit" {
   tab.reload()
   expect tab.value("Eggs in Orchard") == "400" and tab.is_checked("17 years in Orchard")
   bury_and_skip(tab)
-  expect saved_in(tab).generations == burials(["O 400/17"])
+  expect saved_in(tab) == journal_of(["O 400/17"])
 }

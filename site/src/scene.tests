@@ -1,6 +1,5 @@
 import test_tabs { becomes_true, css, wait }
-import ./dynasty { Clutch }
-import ./support/games { burials, overlapping_generations, perfect_game }
+import ./support/games { overlap_game, perfect_game }
 import ./support/tabs { open_game, saved_text, text_of }
 
 with test_tabs
@@ -22,7 +21,7 @@ test "a brood is drawn in its own wood, climbing until it emerges" {
 }
 
 test "a silent year reports its missed commission, for long enough to be read" {
-  tab = open_game(burials(["O 400/17", "O 1,428/17"]))
+  tab = open_game(["O 400/17", "O 1,428/17"])
   tab.type("Share of the eggs for Orchard", "900")
   tab.type("Share of the eggs for Willow Creek", "0")
   tab.click("Bury 900 eggs")
@@ -39,13 +38,13 @@ test "a silent year reports its missed commission, for long enough to be read" {
 }
 
 test "the report counts just the survivors that count for its commission" {
-  tab = open_game(burials(["O 400/17", "O 1,428/8", "O 1,000/13", "O 2,000/9"]))
+  tab = open_game(["O 400/17", "O 1,428/8", "O 1,000/13", "O 2,000/9"])
   expect tab.has_text(css("#report"), "1,312 survived.")
   expect text_of(tab, ".result") == "Orchard commission: missed with 0 of 300."
 }
 
 test "the sky has more birds at their peak, and more again in a boom" {
-  tab = open_game([[Clutch { wood: :orchard, term: 17, eggs: 400 }]])
+  tab = open_game(["O 400/17"])
   expect tab.count(css("#plot-orchard .bird")) == 2
   tab.click("Bury 1,428 eggs")
   wait(200ms)
@@ -61,7 +60,7 @@ test "the soil shows how deep the plan would go" {
 }
 
 test "an overlap is reported, and its hybrids are drawn" {
-  tab = open_game(overlapping_generations())
+  tab = open_game(overlap_game)
   expect text_of(tab, "#report")
     == "A hum: 1,500 emerged, 150 eaten, 1,350 survived. 300 interbred."
   expect tab.count(css(".hybrid")) == 3 and text_of(tab, "#plot-orchard text") == "75 due 1851"
@@ -77,7 +76,7 @@ fn is_swarm_painted(tab: test_tabs.BrowserTab) -> Bool {
 }
 
 test "a swarm is painted only while it's above ground" {
-  tab = open_game(overlapping_generations())
+  tab = open_game(overlap_game)
   wait(2s)
   expect is_swarm_painted(tab)
   tab.click(css("#bury"))
@@ -86,14 +85,7 @@ test "a swarm is painted only while it's above ground" {
 
 // Only a save that was edited by hand has these.
 test "broods with the same wood, year and term are each drawn until they emerge" {
-  twins = [
-    Clutch { wood: :orchard, term: 3, eggs: 50 },
-    Clutch { wood: :orchard, term: 9, eggs: 100 },
-    Clutch { wood: :orchard, term: 9, eggs: 100 },
-    Clutch { wood: :orchard, term: 3, eggs: 50 },
-    Clutch { wood: :orchard, term: 9, eggs: 100 },
-  ]
-  tab = open_game([twins])
+  tab = open_game(["O 50/3; O 100/9; O 100/9; O 50/3; O 100/9"])
   tab.click("Hear it all")
   for drawn in [5, 3, 0] {
     expect becomes_true(5s, () => tab.count(css(".nymphs")) == drawn)
@@ -105,8 +97,8 @@ fn groves(tab: test_tabs.BrowserTab) -> List<Int> {
 }
 
 test "each commission that's met has new trees in its own wood" {
-  expect groves(open_game(burials(["O 209/17"]))) == [0, 0, 0, 0]
-  expect groves(open_game(perfect_game())) == [3, 3, 2, 2]
+  expect groves(open_game(["O 209/17"])) == [0, 0, 0, 0]
+  expect groves(open_game(perfect_game)) == [3, 3, 2, 2]
 }
 
 test "new trees follow the year on show, and go when their burial is taken back" {
@@ -124,7 +116,7 @@ test "new trees follow the year on show, and go when their burial is taken back"
 }
 
 test "on a phone or a tablet, the report is clear of the deepest eggs" {
-  tab = open_game(burials(["O 400/17"]))
+  tab = open_game(["O 400/17"])
   for width in [340, 390, 820] {
     tab.resize(width, 800)
     eggs = tab.bounding_box(css(".planned"))
@@ -134,7 +126,7 @@ test "on a phone or a tablet, the report is clear of the deepest eggs" {
 
 test "a long report takes no more of a small screen than a short one" {
   (short, long) = (open_game([]), test_tabs.open_blank_tab(browser: "other"))
-  long.store(:local, "journal", saved_text(perfect_game()))
+  long.store(:local, "journal", saved_text(perfect_game))
   long.visit("/")
   for width in [340, 640] {
     for tab in [short, long] { tab.resize(width, 800) }

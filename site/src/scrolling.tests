@@ -1,6 +1,5 @@
 // A finger on a slider may be scrolling the page, or working the slider.
 import test_tabs { BrowserTab, css }
-import ./support/games { burials }
 import ./support/pointers { scroll_to, scrolled, touch }
 import ./support/tabs { eggs_shown, open_phone, slider_of, text_of }
 import ./woods { Wood }
@@ -36,7 +35,7 @@ test "no scroll changes a plan, even for a moment, wherever it starts and howeve
   set_time_limit(120s)
 
   // The Orchard is full and has two cycles, so its eggs have nowhere to come from but the others.
-  tab = open_phone(burials(["O 400/17", "O 1,428/17"]))
+  tab = open_phone(["O 400/17", "O 1,428/17"])
   tab.click("Add a cycle in Orchard")
   tab.type(slider_of(:creek), "1000")
   before = everything(tab)

@@ -1,10 +1,8 @@
 import ./broods { Term }
 import ./journal { Journal }
 import ./plans { Plan }
-import ./support/games { burials, clutches, perfect_game }
+import ./support/games { after, clutches, journal_of, perfect_game }
 import ./woods { Wood }
-
-fn after(generations: [Str]) -> Dynasty { Journal { generations: burials(generations) }.replay() }
 
 fn outlook(dynasty: Dynasty, plan: Str, commission: Commission) -> (Status, Count?) {
   found = standing(dynasty, clutches(plan), commission)
@@ -65,12 +63,12 @@ test "a forecast comes true, whatever is buried later in other woods" (
   later: Edits,
 ) {
   set_time_limit(120s)
-  past = perfect_game()[..start % 28]
-  dynasty = Journal { generations: past }.replay()
+  past = journal_of(perfect_game[..start % 28])
+  dynasty = past.replay()
   planned = edited(dynasty, now)
   for foretold in all(dynasty, planned).filter(it => not it.is_decided()) {
     commission = foretold.commission
-    var journal = Journal { generations: past + [planned] }
+    var journal = Journal { generations: past.generations + [planned] }
     var real = journal.replay()
     while real.year < commission.year and not real.is_over() and foretold.count is not none {
       journal.generations.push(edited(real, later).filter(it => it.wood != commission.wood))

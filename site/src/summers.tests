@@ -1,13 +1,7 @@
-import ./dynasty { Clutch }
-import ./journal { Journal }
+import ./support/games { after, four_woods_game, summer_in }
 
 test "summers are in order of year, and add up their woods" {
-  clutches = [
-    Clutch { wood: :orchard, term: 17, eggs: 300 },
-    Clutch { wood: :creek, term: 5, eggs: 70 },
-    Clutch { wood: :ridge, term: 17, eggs: 30 },
-  ]
-  summers = all_summers(Journal { generations: [clutches] }.replay())
+  summers = all_summers(after(["O 300/17; W 70/5; H 30/17"]))
   expect summers.map(it => it.year) == [1808, 1820]
   expect summers.map(it => it.emerged()) == [70, 330]
   expect summers.map(it => it.eaten()) == [70, 90]
@@ -25,8 +19,7 @@ test "the game is won in the first summer that a million survive" {
 }
 
 test "a summer's totals count all four woods" {
-  clutches = Wood.all.map(wood => Clutch { wood, term: 17, eggs: 130 - 20 * Int(wood) })
-  summer = summer_of(Journal { generations: [clutches] }.replay(), 1820)
+  summer = summer_in(1820, four_woods_game)
   expect summer.swarms.map(it => it.wood) == Wood.all
   expect summer.emerged() == 400 and summer.eaten() == 330 and summer.survivors() == 70
 }

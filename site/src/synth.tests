@@ -1,10 +1,8 @@
 import codec
 import sha256
 import ./broods { Brood, Term }
-import ./dynasty { Clutch }
 import ./feast { Count }
-import ./journal { Journal }
-import ./support/games { burials, generations_to_hybrids, perfect_game }
+import ./support/games { hybrid_game, perfect_game, summer_in }
 import ./support/listening { call_heard, last_notes }
 
 fn swarm(wood: Wood, term: Term, eaten: u32, survivors: u32) -> Swarm {
@@ -125,35 +123,31 @@ fn fingerprint(samples: [F32]) -> Text {
   codec.hex(sha256.sha256(bytes)[..8])
 }
 
-fn summer_in(year: Int, generations: List<List<Clutch>>) -> Summer {
-  summers.summer_of(Journal { generations }.replay(), year)
-}
-
 // These were recorded before there were closing calls.
 test "a year that has no commission sounds as it always has, sample for sample" {
-  (year, generations, expected) = each(
-    (1819, burials(["O 400/17"]), "f8d2140805446763"),
-    (1837, burials(["O 400/17", "O 1,428/17"]), "6ec6ccf4572489f4"),
-    (1851, generations_to_hybrids(), "fef546a48c6ece0f"),
-    (1933, perfect_game(), "72e27905706c280d"),
+  (year, game, expected): (Int, List<Text>, Text) = each(
+    (1819, ["O 400/17"], "f8d2140805446763"),
+    (1837, ["O 400/17", "O 1,428/17"], "6ec6ccf4572489f4"),
+    (1851, hybrid_game, "fef546a48c6ece0f"),
+    (1933, perfect_game, "72e27905706c280d"),
   )
-  recording = record(summer_in(year, generations))
+  recording = record(summer_in(year, game))
   expect fingerprint(recording.left + recording.right) == expected
 }
 
 test "a commission's chorus is as it always was, and its call adds under a second and a half" {
-  (year, generations, size, expected) = each(
-    (1820, burials(["O 400/17"]), 88_608, "4d6dba2da80465cc"),
-    (2024, perfect_game(), 262_656, "03e2e7ce47f9a6ed"),
+  (year, game, size, expected): (Int, List<Text>, Int, Text) = each(
+    (1820, ["O 400/17"], 88_608, "4d6dba2da80465cc"),
+    (2024, perfect_game, 262_656, "03e2e7ce47f9a6ed"),
   )
-  recording = record(summer_in(year, generations))
+  recording = record(summer_in(year, game))
   expect fingerprint(recording.left[..size] + recording.right[..size]) == expected
   expect call_heard(recording.left[size..]) == "rising" and recording.left.size - size <= 66_150
 }
 
 test "a commission that's missed sounds as it did before, if nothing emerged in its wood" {
-  expect volume(record(summer_in(1820, burials(["O 400/16", "O 1,000/5"]))).left) == 0.0
-  elsewhere = record(summer_in(1820, burials(["W 400/17"]))).left
+  expect volume(record(summer_in(1820, ["O 400/16", "O 1,000/5"])).left) == 0.0
+  elsewhere = record(summer_in(1820, ["W 400/17"])).left
   expect elsewhere.size == 88_608 and call_heard(elsewhere) == "none"
 }
 
@@ -198,7 +192,7 @@ test "the call is in the voice of its wood's brood, whatever its term" {
 }
 
 test "the call is in the voice of the brood that survived, and not of a larger one that didn't" {
-  samples = record(summer_in(1820, burials(["O 10/17; O 200/13", "O 51/4"]))).left
+  samples = record(summer_in(1820, ["O 10/17; O 200/13", "O 51/4"])).left
   expect call_heard(samples) == "falling"
 
   // These are the Orchard's notes for 17 years and for 4.
@@ -212,7 +206,7 @@ test "the call stands out after the smallest summer and the largest" {
   expect last_notes(smallest).all(it => volume(it) > 10.0 * chorus)
 
   // Each note is about as strong as that whole chorus was, and has silence around it.
-  summer = summer_in(2024, perfect_game())
+  summer = summer_in(2024, perfect_game)
   largest = record(summer).right
   expect summer.emerged() == 2_043_750 and call_heard(largest) == "rising"
   expect last_notes(largest).all(it => volume(it) > 0.7 * volume(largest[..262_656]))

@@ -1,8 +1,6 @@
 import ./broods { Brood, Term, Year }
-import ./dynasty { Clutch }
-import ./journal { Journal }
 import ./summers { Summer, Swarm }
-import ./support/games { burials, habit_for, overlapping_generations }
+import ./support/games { after, habit_game, overlap_game }
 import ./support/listening { call_heard }
 
 fn orchard_swarm(laid: Year, term: Term, size: u16, eaten: u16) -> Swarm {
@@ -16,7 +14,7 @@ fn has_sample(file: [u8], at: Int, sample: F32) -> Bool {
 }
 
 test "the chorus has each year's own sound, sample for sample, and nothing more" {
-  file = chorus(Journal { generations: overlapping_generations() }.replay())
+  file = chorus(after(overlap_game))
   swarms = [
     orchard_swarm(1803, 17, 400, 60),
     orchard_swarm(1820, 4, 428, 96),
@@ -38,14 +36,14 @@ test "the chorus has each year's own sound, sample for sample, and nothing more"
 
 test "the chorus has each commission's call at the end of its year, and no other" {
   set_time_limit(240s)
-  (generations, expected): (List<List<Clutch>>, List<Text>) = each(
+  (game, expected): (List<Text>, List<Text>) = each(
     (
-      burials(["O 400/17", "O 1,428/17", "O 540/13; O 900/17", ""]),
+      ["O 400/17", "O 1,428/17", "O 540/13; O 900/17", ""],
       ["1820 rising", "1850 rising", "1854 falling"],
     ),
-    (habit_for(13), ["1820 rising", "1854 rising"]),
+    (habit_game(13), ["1820 rising", "1854 rising"]),
   )
-  dynasty = Journal { generations }.replay()
+  dynasty = after(game)
   file = chorus(dynasty)
   left = file[44..].chunks(4).map(it => F32(i16.wrap(it.le16(0) else panic("cut off"))))
 

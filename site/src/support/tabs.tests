@@ -1,35 +1,33 @@
 // Opening a game in a tab, working its controls, and reading it back.
 import json
 import test_tabs { BrowserTab, css, open_blank_tab }
-import ../dynasty { Clutch }
 import ../journal { Journal }
 import ../woods { Wood }
+import ./games { journal_of }
 
-pub fn open_game(generations: List<List<Clutch>>) -> BrowserTab {
-  load_game(open_blank_tab(), generations)
-}
+pub fn open_game(game: [Text]) -> BrowserTab { load_game(open_blank_tab(), game) }
 
-pub fn open_desk(generations: List<List<Clutch>>) -> BrowserTab {
+pub fn open_desk(game: [Text]) -> BrowserTab {
   tab = open_blank_tab()
   tab.resize(1400, 1000)
-  load_game(tab, generations)
+  load_game(tab, game)
 }
 
-pub fn open_phone(generations: List<List<Clutch>>) -> BrowserTab {
+pub fn open_phone(game: [Text]) -> BrowserTab {
   tab = open_blank_tab()
   tab.add_touch_screen()
   tab.resize(390, 800)
-  load_game(tab, generations)
+  load_game(tab, game)
 }
 
-fn load_game(tab: BrowserTab, generations: List<List<Clutch>>) -> BrowserTab {
-  tab.store(:local, "journal", saved_text(generations))
+fn load_game(tab: BrowserTab, game: [Text]) -> BrowserTab {
+  tab.store(:local, "journal", saved_text(game))
   tab.visit("/")
   tab.set_frame_rate(2)
   tab
 }
 
-pub fn saved_text(generations: List<List<Clutch>>) -> Text { json.encode(Journal { generations }) }
+pub fn saved_text(game: [Text]) -> Text { json.encode(journal_of(game)) }
 
 pub fn saved_in(tab: BrowserTab) -> Journal {
   json.decode<Journal>(tab.stored(:local, "journal") else "")
