@@ -1,8 +1,7 @@
-import ./broods { Brood }
+import ./support/emerging { summer_with, swarm }
 
 fn places(eaten: u8, progress: F64) -> List<(F64, F64)> {
-  emergence = Brood { laid: 1803, term: 17, size: 400 }.emerge(1820, eaten)
-  summer = Summer { year: 1820, swarms: [Swarm { wood: :creek, emergence }] }
+  summer = summer_with([swarm(:creek, 400, eaten: eaten, year: 1820)])
   specks(summer).filter_map(it => it.place(progress, 0.0))
 }
 

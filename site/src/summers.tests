@@ -1,3 +1,4 @@
+import ./support/emerging { summer_with, swarm }
 import ./support/games { after, four_woods_game, summer_in }
 
 test "summers are in order of year, and add up their woods" {
@@ -8,13 +9,11 @@ test "summers are in order of year, and add up their woods" {
   expect most_survivors(summers) == 240 and year_won(summers) is none
 }
 
-fn summer_with(survivors: u32, term: broods.Term) -> Summer {
-  emergence = broods.Brood { laid: 1900, term, size: Int(survivors) + 5 }.emerge(1900 + term, 5)
-  Summer { year: emergence.year, swarms: [Swarm { wood: :forest, emergence }] }
-}
-
 test "the game is won in the first summer that a million survive" {
-  summers = [summer_with(999_999, 1), summer_with(1_000_000, 2), summer_with(1_100_000, 3)]
+  summers = [(1901, 999_999), (1902, 1_000_000), (1903, 1_100_000)].map(((year, survivors)) => {
+    summer_with([swarm(:forest, survivors + 5, eaten: 5, term: year - 1900, year: year)])
+  })
+
   expect year_won(summers) == 1902
 }
 
@@ -25,9 +24,7 @@ test "a summer's totals count all four woods" {
 }
 
 test "broods in different woods don't interbreed" {
-  orchard = broods.Brood { laid: 1803, term: 17, size: 400 }.emerge(1820, 0)
-  creek = broods.Brood { laid: 1807, term: 13, size: 400 }.emerge(1820, 0)
-  swarms = [Swarm { wood: :orchard, emergence: orchard }, Swarm { wood: :creek, emergence: creek }]
-  summer = Summer { year: 1820, swarms }
+  swarms = [swarm(:orchard, 400, term: 17, year: 1820), swarm(:creek, 400, term: 13, year: 1820)]
+  summer = summer_with(swarms)
   expect summer.interbred() == 0 and swarms.map(it => summer.eggs_of(it)) == [1680, 1360]
 }

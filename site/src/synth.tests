@@ -1,17 +1,11 @@
 import codec
 import sha256
-import ./broods { Brood, Term }
 import ./feast { Count }
+import ./support/emerging { summer_with, swarm }
 import ./support/games { hybrid_game, perfect_game, summer_in }
 import ./support/listening { call_heard, last_notes }
 
-fn swarm(wood: Wood, term: Term, eaten: u32, survivors: u32) -> Swarm {
-  brood = Brood { laid: 1901 - term, term, size: Int(eaten) + survivors }
-  Swarm { wood, emergence: brood.emerge(1901, eaten) }
-}
-
-// There's no commission in 1901, so this is just a chorus.
-fn sound_of(swarms: List<Swarm>) -> Recording { record(Summer { year: 1901, swarms }) }
+fn sound_of(swarms: List<Swarm>) -> Recording { record(summer_with(swarms)) }
 
 fn volume(samples: [F32]) -> F64 {
   (math.sum_of(samples, it => F64(it) * F64(it)) / F64(samples.size)).sqrt()
@@ -25,7 +19,7 @@ test "a year with nobody above ground is silent" {
 test "each tenfold of cicadas is louder and lasts longer" {
   var before = sound_of([])
   for digits in 1..=6 {
-    recording = sound_of([swarm(:ridge, 17, 0, u32(10.pow(digits)))])
+    recording = sound_of([swarm(:ridge, 10.pow(digits))])
     expect volume(recording.left) > volume(before.left) and recording.left.size > before.left.size
     before = recording
   }
@@ -33,15 +27,14 @@ test "each tenfold of cicadas is louder and lasts longer" {
 
 // The first game's first summer measured 0.0246 when its owner found it too faint.
 test "a brood of 400 is at least twice as strong as that" {
-  emergence = Brood { laid: 1803, term: 17, size: 400 }.emerge(1820, 60)
-  recording = record(Summer { year: 1820, swarms: [Swarm { wood: :orchard, emergence }] })
+  recording = sound_of([swarm(:orchard, 400, eaten: 60, year: 1820)])
   expect volume(recording.left[..88_608]) >= 2.0 * 0.0246  // This leaves out the closing call.
 }
 
 test "each doubling of a brood is louder, from 400 to the largest that a wood can hold" {
   var before = 0.0
   for doublings in 0..=12 {
-    recording = sound_of([swarm(:forest, 17, 0, u32(400 * 2.pow(doublings)))])
+    recording = sound_of([swarm(:forest, 400 * 2.pow(doublings))])
     level = volume(recording.left + recording.right)
     expect level > before
     before = level
@@ -50,8 +43,7 @@ test "each doubling of a brood is louder, from 400 to the largest that a wood ca
 
 test "a brood that's all eaten is heard, and then falls silent, in any commission's year too" {
   (year, wood) = each([(1901, Wood.creek)] + Commission.all.map(it => (Int(it.year), it.wood)))
-  emergence = Brood { laid: year - 13, term: 13, size: 5000 }.emerge(year, 5000)
-  samples = record(Summer { year, swarms: [Swarm { wood, emergence }] }).left
+  samples = sound_of([swarm(wood, 5000, eaten: 5000, term: 13, year: year)]).left
   expect volume(samples[..samples.size / 2]) > 0.01
   expect volume(samples[samples.size * 71 / 100..]) == 0.0
 }
@@ -60,8 +52,8 @@ test "whichever of a summer's broods is the one to survive sings on after the me
   spared = each(0..=5)
   woods: List<Wood> = [:orchard, :orchard, :creek, :ridge, :forest]
   swarms = List.filled_by(woods.size, at => {
-    brood = Brood { laid: 1884 + at, term: 17 - at, size: 100, is_hybrid: at == 1 }
-    Swarm { wood: woods[at], emergence: brood.emerge(1901, if at == spared { 0 } else { 100 }) }
+    eaten = if at == spared { 0 } else { 100 }
+    swarm(woods[at], 100, eaten: eaten, term: 17 - at, is_hybrid: at == 1)
   })
 
   samples = sound_of(swarms).left
@@ -87,7 +79,7 @@ fn has_note(recording: Recording, hertz: F64) -> Bool {
 }
 
 test "broods that emerge together make a chord of their own notes" {
-  (deep, high) = (swarm(:forest, 17, 0, 100), swarm(:forest, 7, 0, 100))
+  (deep, high) = (swarm(:forest, 100, term: 17), swarm(:forest, 100, term: 7))
   (has_deep, has_high) = (each(false, true), each(false, true))
   recording = sound_of([deep, high].filter(it => if it == deep { has_deep } else { has_high }))
   expect has_note(recording, 110.0) == has_deep and has_note(recording, 220.0) == has_high
@@ -95,8 +87,8 @@ test "broods that emerge together make a chord of their own notes" {
 
 test "the largest summer doesn't clip, and has no click at either end" {
   // These are the rooms with every commission met.
-  rooms: List<u32> = [6_250, 37_500, 200_000, 2_400_000]
-  recording = sound_of(Wood.all.map(wood => swarm(wood, 17, 0, rooms[Int(wood)])))
+  rooms: List<Count> = [6_250, 37_500, 200_000, 2_400_000]
+  recording = sound_of(Wood.all.map(wood => swarm(wood, rooms[Int(wood)])))
   for samples in [recording.left, recording.right] {
     expect samples.all(it => it.abs() < 0.95)
     expect samples[0] == 0.0 and samples[samples.size - 1].abs() < 0.001
@@ -104,15 +96,15 @@ test "the largest summer doesn't clip, and has no click at either end" {
 }
 
 test "the orchard is on the left and the forest on the right" {
-  orchard = sound_of([swarm(:orchard, 17, 0, 2000)])
-  forest = sound_of([swarm(:forest, 17, 0, 2000)])
+  orchard = sound_of([swarm(:orchard, 2000)])
+  forest = sound_of([swarm(:forest, 2000)])
   expect volume(orchard.left) > volume(orchard.right)
   expect volume(forest.left) < volume(forest.right)
 }
 
 test "a longer term sings deeper" {
-  expect score.hertz(swarm(:forest, 17, 0, 9)) == 110.0
-  expect score.hertz(swarm(:forest, 7, 0, 9)) == 220.0
+  expect score.hertz(swarm(:forest, 9, term: 17)) == 110.0
+  expect score.hertz(swarm(:forest, 9, term: 7)) == 220.0
 }
 
 // Any change to any sample changes this.
@@ -151,17 +143,11 @@ test "a commission that's missed sounds as it did before, if nothing emerged in 
   expect elsewhere.size == 88_608 and call_heard(elsewhere) == "none"
 }
 
-fn sound_for(commission: Commission, term: Term, size: Count, survivors: Count) -> Recording {
-  brood = Brood { laid: commission.year - term, term, size }
-  emergence = brood.emerge(commission.year, size - survivors)
-  record(Summer { year: commission.year, swarms: [Swarm { wood: commission.wood, emergence }] })
-}
-
 test "each call has its notes, is on its wood's side, and neither clips nor clicks" {
   set_time_limit(120s)
   commission = Commission.all[each(0..10)]
   (survivors, tune) = each((commission.wanted, "rising"), (1, "falling"))
-  recording = sound_for(commission, 17, survivors, survivors)
+  recording = sound_of([swarm(commission.wood, survivors, year: commission.year)])
   (near, far) = match commission.wood {
     :orchard | :creek => (recording.left, recording.right)
     :ridge | :forest => (recording.right, recording.left)
@@ -183,7 +169,8 @@ test "the call is in the voice of its wood's brood, whatever its term" {
     (Commission.first, 17, 277.2),
     (Commission.first, 1, 880.0),
   )
-  samples = sound_for(commission, term, 100, 40).left
+  caller = swarm(commission.wood, 100, eaten: 60, term: term, year: commission.year)
+  samples = sound_of([caller]).left
   expect call_heard(samples) == "falling"
 
   // The falling call ends on the brood's own note. A singer is a little off it, so this is brief.
@@ -201,7 +188,7 @@ test "the call is in the voice of the brood that survived, and not of a larger o
 }
 
 test "the call stands out after the smallest summer and the largest" {
-  smallest = sound_for(:first, 17, 1, 1).left
+  smallest = sound_of([swarm(:orchard, 1, year: 1820)]).left
   chorus = volume(smallest[..smallest.size - 57_330])
   expect last_notes(smallest).all(it => volume(it) > 10.0 * chorus)
 

@@ -1,11 +1,7 @@
-import ./broods { Brood, Term, Year }
-import ./summers { Summer, Swarm }
+import ./summers { Summer }
+import ./support/emerging { swarm }
 import ./support/games { after, habit_game, overlap_game }
 import ./support/listening { call_heard }
-
-fn orchard_swarm(laid: Year, term: Term, size: u16, eaten: u16) -> Swarm {
-  Swarm { wood: :orchard, emergence: Brood { laid, term, size }.emerge(laid + term, eaten) }
-}
 
 // Whether the two bytes here are this sample, to within one step.
 fn has_sample(file: [u8], at: Int, sample: F32) -> Bool {
@@ -16,10 +12,10 @@ fn has_sample(file: [u8], at: Int, sample: F32) -> Bool {
 test "the chorus has each year's own sound, sample for sample, and nothing more" {
   file = chorus(after(overlap_game))
   swarms = [
-    orchard_swarm(1803, 17, 400, 60),
-    orchard_swarm(1820, 4, 428, 96),
-    orchard_swarm(1820, 17, 1000, 100),
-    orchard_swarm(1824, 13, 500, 50),
+    swarm(:orchard, 400, eaten: 60, term: 17, year: 1820),
+    swarm(:orchard, 428, eaten: 96, term: 4, year: 1824),
+    swarm(:orchard, 1000, eaten: 100, term: 17, year: 1837),
+    swarm(:orchard, 500, eaten: 50, term: 13, year: 1837),
   ]
 
   var at = 44
