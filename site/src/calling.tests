@@ -7,8 +7,8 @@ import ./support/tabs { open_game, standings_in, text_of }
 
 with test_tabs, Speaker = QuietSpeaker {}
 
-// How each sound that was started ends.
-fn endings() -> List<Text> {
+// The closing call of each sound that was started, or "none".
+fn tunes_heard() -> List<Text> {
   Speaker.play.calls.map(it => call_heard(it.args.recording.left))
 }
 
@@ -17,22 +17,22 @@ test "a burial's call follows its result, and changes when it's taken back and m
   tab.type("Share of the eggs for Orchard", "210")
   tab.click("Bury 210 eggs")
   wait(10s)
-  expect endings() == ["rising"] and standings_in(tab)[0] == "Met with 150"
+  expect tunes_heard() == ["rising"] and standings_in(tab)[0] == "Met with 150"
 
   tab.click("Take back")
   tab.type("Share of the eggs for Orchard", "209")
   tab.click("Bury 209 eggs")
   wait(10s)
-  expect endings() == ["rising", "falling"] and standings_in(tab)[0] == "Missed with 149"
+  expect tunes_heard() == ["rising", "falling"] and standings_in(tab)[0] == "Missed with 149"
 }
 
 test "nothing is heard once the birds have eaten everyone, but one survivor makes the call" {
-  (eggs, ending) = each((60, "none"), (61, "falling"))
+  (eggs, tune) = each((60, "none"), (61, "falling"))
   tab = open_game([])
   tab.type("Share of the eggs for Orchard", "{eggs}")
   tab.click("Bury {eggs} eggs")
   wait(10s)
-  expect endings() == [ending] and standings_in(tab)[0] == "Missed with {eggs - 60}"
+  expect tunes_heard() == [tune] and standings_in(tab)[0] == "Missed with {eggs - 60}"
 
   samples = Speaker.play.calls[0].args.recording.left
   expect samples[samples.size * 71 / 100..].all(it => it == 0.0) == (eggs == 60)
@@ -45,7 +45,7 @@ test "hearing all of habit's game has its two rising calls, and no other" {
   wait(2m)
 
   // The summers are 17 years apart, from 1820 to 2024.
-  expect endings() == ["rising", "none", "rising"] + List<Text>.filled(10, "none")
+  expect tunes_heard() == ["rising", "none", "rising"] + List<Text>.filled(10, "none")
 }
 
 test "the year stays on show, and sounding, until its call is done" {
@@ -65,17 +65,17 @@ test "a ride has the calls" {
   expect becomes_true(30s, () => text_of(tab, "#year") == "1855")
 
   // Nothing emerges in 1850, so that miss has no call.
-  expect endings() == ["rising", "none", "rising"]
+  expect tunes_heard() == ["rising", "none", "rising"]
 }
 
 test "opening the page plays nothing, and hearing it all plays each call once" {
   tab = open_game(["O 400/17", "O 1,428/17", "O 540/13; O 900/17", ""])
   wait(10s)
-  expect endings().is_empty() and text_of(tab, "#year") == "1854"
+  expect tunes_heard().is_empty() and text_of(tab, "#year") == "1854"
   expect text_of(tab, ".result") == "Orchard commission: missed with 315 of 600."
   tab.click("Hear it all")
   wait(1m)
-  expect endings() == ["rising", "none", "rising", "falling"]
+  expect tunes_heard() == ["rising", "none", "rising", "falling"]
 }
 
 test "Skip and Sound silence a call, before it starts or in the middle of it" {
@@ -96,5 +96,5 @@ test "with the sound off, a commission is met in silence" {
   tab.click("Sound")
   tab.click("Bury 400 eggs")
   wait(10s)
-  expect endings().is_empty() and standings_in(tab)[0] == "Met with 340"
+  expect tunes_heard().is_empty() and standings_in(tab)[0] == "Met with 340"
 }

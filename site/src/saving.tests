@@ -146,14 +146,14 @@ test "a plan outlasts its tab, but isn't used for another game or generation" {
   expect tab.is_checked("17 years in Orchard")
 }
 
-test "a save from before there were commissions gets the one that it met" {
+test "a save holds only burials, and opening it works out the room that they earned" {
   tab = open_game([])
-  old_save = `{"peak_year":1814,"generations":[[{"wood":"orchard","term":17,"eggs":400}]]}`
-  tab.store(:local, "journal", old_save)
+  saved = `{"peak_year":1814,"generations":[[{"wood":"orchard","term":17,"eggs":400}]]}`
+  tab.store(:local, "journal", saved)
   tab.reload()
   expect text_of(tab, "#year") == "1820" and tab.is_enabled("Bury 1,428 eggs")
   expect text_of(tab, "#plan-orchard .room") == "Room for 3,750"
-  expect tab.stored(:local, "journal") == old_save
+  expect tab.stored(:local, "journal") == saved
 }
 
 test "a saved plan with a vast number of eggs gives way to habit" {

@@ -4,36 +4,36 @@ import ./plans { Plan }
 import ./support/games { after, clutches, journal_of, perfect_game }
 import ./woods { Wood }
 
-fn outlook(dynasty: Dynasty, plan: Str, commission: Commission) -> (Status, Count?) {
+fn standing_with(dynasty: Dynasty, plan: Str, commission: Commission) -> (Status, Count?) {
   found = standing(dynasty, clutches(plan), commission)
   (found.status, found.count)
 }
 
 test "a plan is on course once it would reach the figure" {
-  expect outlook(after([]), "O 210/17", :first) == (:on_course, 150)
-  expect outlook(after([]), "O 209/17", :first) == (:open, 149)
-  expect outlook(after([]), "W 400/17", :first) == (:open, 0)
-  expect outlook(after(["O 210/17"]), "", :first) == (:met, 150)
-  expect outlook(after(["O 209/17"]), "", :first) == (:missed, 149)
+  expect standing_with(after([]), "O 210/17", :first) == (:on_course, 150)
+  expect standing_with(after([]), "O 209/17", :first) == (:open, 149)
+  expect standing_with(after([]), "W 400/17", :first) == (:open, 0)
+  expect standing_with(after(["O 210/17"]), "", :first) == (:met, 150)
+  expect standing_with(after(["O 209/17"]), "", :first) == (:missed, 149)
 }
 
 test "a divided generation can be on course for two, but one cycle's boom can spoil the other's" {
   in_1837 = after(["O 400/17", "O 1,428/17"])
-  expect outlook(in_1837, "O 540/13; O 3,210/17", :second) == (:on_course, 300)
-  expect outlook(in_1837, "O 540/13; O 3,210/17", :third) == (:on_course, 2625)
-  expect outlook(in_1837, "O 900/17", :third) == (:on_course, 660)
-  expect outlook(in_1837, "O 900/17; O 540/13", :second) == (:on_course, 300)
-  expect outlook(in_1837, "O 900/17; O 540/13", :third) == (:open, 315)
+  expect standing_with(in_1837, "O 540/13; O 3,210/17", :second) == (:on_course, 300)
+  expect standing_with(in_1837, "O 540/13; O 3,210/17", :third) == (:on_course, 2625)
+  expect standing_with(in_1837, "O 900/17", :third) == (:on_course, 660)
+  expect standing_with(in_1837, "O 900/17; O 540/13", :second) == (:on_course, 300)
+  expect standing_with(in_1837, "O 900/17; O 540/13", :third) == (:open, 315)
 }
 
 test "a commission has a count from seventeen years before it" {
-  expect outlook(after(["O 400/17", "O 1,428/12"]), "", :second) == (:open, none)
-  expect outlook(after(["O 400/17", "O 1,428/13"]), "", :second) == (:open, 0)
+  expect standing_with(after(["O 400/17", "O 1,428/12"]), "", :second) == (:open, none)
+  expect standing_with(after(["O 400/17", "O 1,428/13"]), "", :second) == (:open, 0)
 }
 
 test "a forecast knows of the hybrids that will share the meal" {
   in_1836 = after(["O 400/17", "O 800/16; O 628/3", "O 529/13"])
-  expect outlook(in_1836, "O 500/14", :second) == (:on_course, 315)
+  expect standing_with(in_1836, "O 500/14", :second) == (:on_course, 315)
 }
 
 test "a game that ends early misses the rest" {
@@ -85,8 +85,8 @@ test "a forecast comes true, whatever is buried later in other woods" (
 
 test "a plan spoils only a commission that would be met without it" {
   in_1840 = after(["O 400/17", "O 1,428/17", "O 900/17; O 2,850/3"])
-  expect outlook(in_1840, "", :third) == (:on_course, 660)
-  expect outlook(in_1840, "O 2,850/3", :third) == (:open, 0)
+  expect standing_with(in_1840, "", :third) == (:on_course, 660)
+  expect standing_with(in_1840, "O 2,850/3", :third) == (:open, 0)
   expect spoiled_by(clutches("O 2,850/3"), in_1840) == [Commission.third]
   expect spoiled_by(clutches("O 300/3; W 2,974/3"), in_1840).is_empty()
 }

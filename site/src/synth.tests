@@ -3,7 +3,13 @@ import sha256
 import ./feast { Count }
 import ./support/emerging { summer_with, swarm }
 import ./support/games { hybrid_game, perfect_game, summer_in }
-import ./support/listening { call_heard, last_notes }
+import ./support/listening { call_heard, last_notes, longest_call }
+
+// These are lengths in samples, of which a second has 44,100. They're written out, and not taken
+// from score.stet, so that a slip there is noticed. A chorus's length leaves out any closing call.
+const chorus_of_400 = 88_608         // 2.01 seconds
+const chorus_of_2_043_750 = 262_656  // 5.96 seconds, for the perfect game's summer of 2024
+const closing_call = 57_330          // 1.3 seconds
 
 fn sound_of(swarms: List<Swarm>) -> Recording { record(summer_with(swarms)) }
 
@@ -17,27 +23,27 @@ test "a year with nobody above ground is silent" {
 }
 
 test "each tenfold of cicadas is louder and lasts longer" {
-  var before = sound_of([])
+  var smaller = sound_of([])
   for digits in 1..=6 {
     recording = sound_of([swarm(:ridge, 10.pow(digits))])
-    expect volume(recording.left) > volume(before.left) and recording.left.size > before.left.size
-    before = recording
+    expect volume(recording.left) > volume(smaller.left) and recording.left.size > smaller.left.size
+    smaller = recording
   }
 }
 
-// The first game's first summer measured 0.0246 when its owner found it too faint.
-test "a brood of 400 is at least twice as strong as that" {
+test "the first game's first summer is twice as strong as one that's too faint" {
+  too_faint = 0.0246
   recording = sound_of([swarm(:orchard, 400, eaten: 60, year: 1820)])
-  expect volume(recording.left[..88_608]) >= 2.0 * 0.0246  // This leaves out the closing call.
+  expect volume(recording.left[..chorus_of_400]) >= 2.0 * too_faint
 }
 
 test "each doubling of a brood is louder, from 400 to the largest that a wood can hold" {
-  var before = 0.0
+  var smaller = 0.0
   for doublings in 0..=12 {
     recording = sound_of([swarm(:forest, 400 * 2.pow(doublings))])
     level = volume(recording.left + recording.right)
-    expect level > before
-    before = level
+    expect level > smaller
+    smaller = level
   }
 }
 
@@ -107,7 +113,8 @@ test "a longer term sings deeper" {
   expect score.hertz(swarm(:forest, 9, term: 7)) == 220.0
 }
 
-// Any change to any sample changes this.
+// Any change to any sample changes this. The tests below pin the sound with it, so a change that's
+// meant to be heard has to give them new fingerprints.
 fn fingerprint(samples: [F32]) -> Text {
   var bytes = List<u8>()
   for sample in samples { bytes.put_le32(sample.bits()) }
@@ -115,8 +122,7 @@ fn fingerprint(samples: [F32]) -> Text {
   codec.hex(sha256.sha256(bytes)[..8])
 }
 
-// These were recorded before there were closing calls.
-test "a year that has no commission sounds as it always has, sample for sample" {
+test "a year that has no commission has its known sound, sample for sample" {
   (year, game, expected): (Int, List<Text>, Text) = each(
     (1819, ["O 400/17"], "f8d2140805446763"),
     (1837, ["O 400/17", "O 1,428/17"], "6ec6ccf4572489f4"),
@@ -127,20 +133,21 @@ test "a year that has no commission sounds as it always has, sample for sample" 
   expect fingerprint(recording.left + recording.right) == expected
 }
 
-test "a commission's chorus is as it always was, and its call adds under a second and a half" {
+test "a commission's chorus has its known sound, and its call adds under a second and a half" {
   (year, game, size, expected): (Int, List<Text>, Int, Text) = each(
-    (1820, ["O 400/17"], 88_608, "4d6dba2da80465cc"),
-    (2024, perfect_game, 262_656, "03e2e7ce47f9a6ed"),
+    (1820, ["O 400/17"], chorus_of_400, "4d6dba2da80465cc"),
+    (2024, perfect_game, chorus_of_2_043_750, "03e2e7ce47f9a6ed"),
   )
   recording = record(summer_in(year, game))
   expect fingerprint(recording.left[..size] + recording.right[..size]) == expected
-  expect call_heard(recording.left[size..]) == "rising" and recording.left.size - size <= 66_150
+  expect call_heard(recording.left[size..]) == "rising"
+    and recording.left.size - size <= longest_call
 }
 
-test "a commission that's missed sounds as it did before, if nothing emerged in its wood" {
+test "a miss adds nothing to its year's sound, if nothing emerged in its wood" {
   expect volume(record(summer_in(1820, ["O 400/16", "O 1,000/5"])).left) == 0.0
   elsewhere = record(summer_in(1820, ["W 400/17"])).left
-  expect elsewhere.size == 88_608 and call_heard(elsewhere) == "none"
+  expect elsewhere.size == chorus_of_400 and call_heard(elsewhere) == "none"
 }
 
 test "each call has its notes, is on its wood's side, and neither clips nor clicks" {
@@ -189,13 +196,13 @@ test "the call is in the voice of the brood that survived, and not of a larger o
 
 test "the call stands out after the smallest summer and the largest" {
   smallest = sound_of([swarm(:orchard, 1, year: 1820)]).left
-  chorus = volume(smallest[..smallest.size - 57_330])
+  chorus = volume(smallest[..smallest.size - closing_call])
   expect last_notes(smallest).all(it => volume(it) > 10.0 * chorus)
 
   // Each note is about as strong as that whole chorus was, and has silence around it.
   summer = summer_in(2024, perfect_game)
   largest = record(summer).right
   expect summer.emerged() == 2_043_750 and call_heard(largest) == "rising"
-  expect last_notes(largest).all(it => volume(it) > 0.7 * volume(largest[..262_656]))
+  expect last_notes(largest).all(it => volume(it) > 0.7 * volume(largest[..chorus_of_2_043_750]))
   expect largest.all(it => it.abs() < 0.95)
 }

@@ -13,11 +13,14 @@ pub QuietSpeaker is Speaker {
   fn stop(edit self) { @sounds = 0 }
 }
 
-// The stretches of sound that have silence on both sides, in the last second and a half.
+// A second and a half, at 44,100 samples a second. A closing call has to fit in this.
+pub const longest_call = 66_150
+
+// The stretches of sound that have silence on both sides, where a closing call would be.
 pub fn last_notes(samples: [F32]) -> List<List<F32>> {
-  gap = 400
+  gap = 400  // This many samples of silence, about a hundredth of a second, end a note.
   var notes = List<List<F32>>(), start: Int? = none, quiet = 0
-  for at in max(samples.size - 66_150, 0)..samples.size {
+  for at in max(samples.size - longest_call, 0)..samples.size {
     if samples[at] != 0.0 and quiet >= gap { start = at }
     quiet = if samples[at] == 0.0 { quiet + 1 } else { 0 }
     if quiet == gap and start is some(first) { notes.push(samples[first..=at - gap]) }
