@@ -2,7 +2,7 @@ import test_tabs { BrowserTab, css, wait }
 import ./speaker { Speaker }
 import ./support/games { perfect_game }
 import ./support/listening { QuietSpeaker }
-import ./support/tabs { bury_and_skip, open_game, standings_in, text_of }
+import ./support/tabs { bury_and_skip, open_game, slide_to, standings_in, text_of }
 
 with test_tabs, Speaker = QuietSpeaker {}
 
@@ -25,7 +25,7 @@ test "all ten are listed, with the years in which to bury for each" {
 
 test "a commission that's on course is met, and Take back undoes that and its room" {
   tab = open_game([])
-  tab.type("Share of the eggs for Orchard", "210")
+  slide_to(tab, :orchard, 210)
   expect next_two(tab) == [
     "Commission of 1820 Orchard: 150 wanted. Bury in 1803–1810. On course with 150",
     "Commission of 1850 Orchard: 300 wanted. Bury in 1833–1840. Open",
@@ -41,7 +41,7 @@ test "a commission that's on course is met, and Take back undoes that and its ro
 
 test "one egg fewer leaves it open, and then missed" {
   tab = open_game([])
-  tab.type("Share of the eggs for Orchard", "209")
+  slide_to(tab, :orchard, 209)
   expect standings_in(tab)[0] == "Open with 149"
   bury_and_skip(tab)
   expect standings_in(tab)[0] == "Missed with 149"
@@ -50,14 +50,14 @@ test "one egg fewer leaves it open, and then missed" {
 
 test "the counts follow every edit" {
   tab = open_game(["O 400/17", "O 1,428/17"])
-  tab.type("Share of the eggs for Orchard", "900")
+  slide_to(tab, :orchard, 900)
   expect text_of(tab, ".next .standing") == "Open with 0 | On course with 660"
   tab.click("Add a cycle in Orchard")
   tab.click("13 years in Orchard, cycle 2")
-  tab.type("Share of the eggs for Orchard", "900")
-  tab.type("Share of the eggs for Orchard, cycle 2", "540")
+  slide_to(tab, :orchard, 900)
+  slide_to(tab, :orchard, 540, cycle: 2)
   expect text_of(tab, ".next .standing") == "On course with 300 | Open with 315"
-  tab.type("Share of the eggs for Orchard", "3210")
+  slide_to(tab, :orchard, 3210)
   expect standings_in(tab)[..4]
     == ["Met with 340", "On course with 300", "On course with 2,625", "Open"]
 }

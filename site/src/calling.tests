@@ -3,7 +3,7 @@ import test_tabs { becomes_true, wait }
 import ./speaker { Speaker }
 import ./support/games { habit_game }
 import ./support/listening { QuietSpeaker, call_heard }
-import ./support/tabs { open_game, standings_in, text_of }
+import ./support/tabs { open_game, slide_to, standings_in, text_of }
 
 with test_tabs, Speaker = QuietSpeaker {}
 
@@ -14,13 +14,13 @@ fn tunes_heard() -> List<Text> {
 
 test "a burial's call follows its result, and changes when it's taken back and made again" {
   tab = open_game([])
-  tab.type("Share of the eggs for Orchard", "210")
+  slide_to(tab, :orchard, 210)
   tab.click("Bury 210 eggs")
   wait(10s)
   expect tunes_heard() == ["rising"] and standings_in(tab)[0] == "Met with 150"
 
   tab.click("Take back")
-  tab.type("Share of the eggs for Orchard", "209")
+  slide_to(tab, :orchard, 209)
   tab.click("Bury 209 eggs")
   wait(10s)
   expect tunes_heard() == ["rising", "falling"] and standings_in(tab)[0] == "Missed with 149"
@@ -29,7 +29,7 @@ test "a burial's call follows its result, and changes when it's taken back and m
 test "nothing is heard once the birds have eaten everyone, but one survivor makes the call" {
   (eggs, tune) = each((60, "none"), (61, "falling"))
   tab = open_game([])
-  tab.type("Share of the eggs for Orchard", "{eggs}")
+  slide_to(tab, :orchard, eggs)
   tab.click("Bury {eggs} eggs")
   wait(10s)
   expect tunes_heard() == [tune] and standings_in(tab)[0] == "Missed with {eggs - 60}"

@@ -1,13 +1,13 @@
 import test_tabs { becomes_true, css, wait }
 import ./support/games { habit_game, overlap_game, perfect_game }
-import ./support/tabs { bury_and_skip, open_game, standings_in, text_of }
+import ./support/tabs { bury_and_skip, open_game, slide_to, standings_in, text_of }
 
 with test_tabs
 
 test "a fatal burial ends the game, and taking it back restores its plan" {
   tab = open_game([])
   expect tab.is_disabled("Take back")
-  tab.type("Share of the eggs for Old Forest", "400")
+  slide_to(tab, :forest, 400)
   tab.click("9 years in Old Forest")
   tab.click("Add a cycle in Old Forest")
   bury_and_skip(tab)
@@ -55,9 +55,9 @@ test "the verdict says that they're still singing only if some survived the summ
   // The overlap of 2022 leaves hybrids who are due after the end.
   tab = open_game(habit_game(12) + ["O 1,000/15; O 1,000/13", "O 1,000/2"])
   expect text_of(tab, "#year") == "2022" and text_of(tab, "#nymphs") == "272"
-  for wood in ["Willow Creek", "Orchard"] { tab.type("Share of the eggs for {wood}", "0") }
+  for wood in [Wood.creek, Wood.orchard] { slide_to(tab, wood, 0) }
 
-  tab.type("Share of the eggs for Orchard", "{eggs}")
+  slide_to(tab, :orchard, eggs)
   tab.click("2 years in Orchard")
   tab.click("Bury {eggs.with_commas()} eggs")
   tab.click("Skip")
@@ -80,7 +80,7 @@ test "a new game asks first, and stops the years that are playing" {
 test "a new game has other birds, and trying again has the same" {
   tab = open_game([])
   first = text_of(tab, ".forecast")
-  tab.type("Share of the eggs for Old Forest", "400")
+  slide_to(tab, :forest, 400)
   bury_and_skip(tab)
   tab.click("Try the same woods again")
   tab.click("Start again")
@@ -128,7 +128,7 @@ test "skipping ends a ride" {
 
 test "a generation may bury nothing while older broods are underground" {
   tab = open_game(overlap_game[..2])
-  tab.type("Share of the eggs for Orchard", "0")
+  slide_to(tab, :orchard, 0)
   bury_and_skip(tab)
   expect tab.is_visible("You have 3,570 eggs to invest")
 }

@@ -2,7 +2,7 @@
 import test_tabs { BrowserTab, css, role }
 import ./support/games { clutches }
 import ./support/pointers { scroll_to, scrolled, touch }
-import ./support/tabs { bury_and_skip, eggs_shown, open_phone, saved_in, slider_of }
+import ./support/tabs { bury_and_skip, eggs_shown, open_phone, saved_in, slide_to, slider_of }
 import ./woods { Wood }
 
 with test_tabs
@@ -172,7 +172,7 @@ test "whatever is typed and however it's left, the fields show the plan, with an
     // For a moment after a tap, a click would go through the notice.
     if is_unreadable { tab.press_in("Dismiss", "enter") }
     for (wood, by_habit) in [(Wood.ridge, 0), (Wood.orchard, 3750), (Wood.creek, 1617)] {
-      tab.type(slider_of(wood), "{by_habit}")
+      slide_to(tab, wood, by_habit)
     }
   }
 }

@@ -1,6 +1,6 @@
 import test_tabs { BrowserTab, css, open_tab, role, wait }
 import ./support/games { after, overlap_game, perfect_game }
-import ./support/tabs { open_game, saved_text }
+import ./support/tabs { open_game, saved_text, slide_to, slider_of }
 
 with test_tabs
 
@@ -36,7 +36,7 @@ test "an empty wood says how many it would take to get past its birds" {
 
 test "eggs given to one wood come out of another" {
   tab = open_tab("/")
-  tab.type("Share of the eggs for Willow Creek", "100")
+  slide_to(tab, :creek, 100)
   expect tab.value("Eggs in Orchard") == "300"
   expect forecasts(tab)[1] == "1820: every one is eaten."
 }
@@ -54,7 +54,7 @@ test "a number that's too large, negative or not a number leaves a plan that can
 
 test "spare eggs are warned of, and can be added back" {
   tab = open_tab("/")
-  tab.type("Share of the eggs for Orchard", "399")
+  slide_to(tab, :orchard, 399)
   expect tab.is_visible("You'll lose 1 egg left unburied.")
   tab.click("Add spare eggs to Orchard")
   expect tab.is_enabled("Bury 400 eggs")
@@ -83,7 +83,7 @@ test "a wood can be split among three cycles, and joined again" {
 
 test "the forecast warns of an overlap, and the chart shows a boom" {
   tab = open_game(overlap_game[..2])
-  tab.type("Share of the eggs for Orchard", "500")
+  slide_to(tab, :orchard, 500)
   tab.click("13 years in Orchard")
   expect forecasts(tab)[0]
     == "1837: 50 eaten, 450 survive. 150 interbreed and lose the beat. The rest lay 3.4 each: 1,020 eggs."
@@ -119,7 +119,7 @@ fn gold_above_birds(tab: BrowserTab, term: Int, eggs: Int) -> F64 {
 
 test "a small clutch that's sheltered by a large brood shows its survivors in gold" {
   tab = open_game(overlap_game[..2])
-  tab.type("Share of the eggs for Orchard", "140")
+  slide_to(tab, :orchard, 140)
   tab.click("13 years in Orchard")
   wait(1s)
   expect forecasts(tab)[0].starts_with("1837: 19 eaten, 121 survive.")
@@ -130,7 +130,7 @@ test "a column's gold is what really survives, with or without company or a boom
   earlier = overlap_game[..2]
   tab = open_game(earlier)
   eggs = each(1, 60, 140, 300, 531)
-  tab.type("Share of the eggs for Orchard", "{eggs}")
+  slide_to(tab, :orchard, eggs)
   wait(1s)
   for term in 1..=17 {
     var orchard = copy after(earlier).colony(:orchard)
@@ -193,7 +193,7 @@ test "an egg field shows commas, and takes a number with or without them" {
     tab.type("Eggs in Old Forest", typed)
     tab.press("tab")
     expect tab.value("Eggs in Old Forest") == kept
-    expect tab.value("Share of the eggs for Old Forest") == kept.replace(",", "")
+    expect tab.value(slider_of(:forest)) == kept.replace(",", "")
   }
 
   expect tab.has_text(role(:alert), "This isn't valid.")
@@ -224,18 +224,18 @@ test "a number that's being typed isn't used for a game that another tab has cha
 
 test "a forecast speaks of one cicada in the singular" {
   tab = open_tab("/")
-  tab.type("Share of the eggs for Orchard", "61")
+  slide_to(tab, :orchard, 61)
   expect forecasts(tab)[0] == "1820: 60 eaten, 1 survives. It lays 4 eggs."
   tab.click("1 year in Orchard")
   expect forecasts(tab)[0] == "1804: 60 eaten, 1 survives. It lays 1 egg."
-  tab.type("Share of the eggs for Orchard", "1")
+  slide_to(tab, :orchard, 1)
   tab.click("Add a cycle in Orchard")
   expect (tab.attribute("1 year in Orchard, cycle 2", "data-tip") else "").contains(
     "1 emerges here"
   )
 
   crowded = open_game(overlap_game[..2])
-  crowded.type("Share of the eggs for Orchard", "4")
+  slide_to(crowded, :orchard, 4)
   crowded.click("13 years in Orchard")
   expect forecasts(crowded)[0].contains("3 survive. 1 interbreeds and loses the beat. The rest lay")
 }
@@ -248,7 +248,7 @@ test "a wood that can't follow a linked term says why, for as long as that's so"
   expect notes(tab).is_empty()
   tab.click("16 years in Old Forest")
   expect tab.is_checked("17 years in Orchard") and tab.is_checked("16 years in Willow Creek")
-  tab.type("Share of the eggs for Orchard", "150")
+  slide_to(tab, :orchard, 150)
   expect notes(tab) == ["Orchard stays at 17 years, because another of its cycles already has 16."]
 
   tab.click(

@@ -1,7 +1,7 @@
 import test_tabs { css, open_tab, wait }
 import ./support/games { four_woods_game, hybrid_game, overlap_game, summer_in }
 import ./support/listening { QuietSpeaker }
-import ./support/tabs { open_game, saved_text, text_of }
+import ./support/tabs { open_game, saved_text, slide_to, text_of }
 
 with test_tabs, Speaker = QuietSpeaker {}
 
@@ -26,7 +26,7 @@ test "sixteen years pass in silence, and the seventeenth is heard" {
 test "a brood that's still underground isn't heard with one that has emerged" {
   tab = open_game([])
   tab.click("Add a cycle in Orchard")
-  tab.type("Share of the eggs for Orchard, cycle 2", "250")
+  slide_to(tab, :orchard, 250, cycle: 2)
   tab.click("Bury 400 eggs")
   wait(1m)
   expect heard() == ["1.89"] and text_of(tab, "#nymphs") == "150"

@@ -1,8 +1,10 @@
 // One press on a control does what it says, whatever was typed or pointed at before.
 import test_tabs { BrowserTab, css, role, wait }
 import ./support/games { journal_of }
-import ./support/pointers { Pointer, press_once, scroll_to }
-import ./support/tabs { open_desk, open_phone, saved_in, standings_in }
+import ./support/pointers { Pointer, open_busy_plan, press_once, scroll_to }
+import ./support/tabs {
+  open_desk, open_phone, saved_in, slide_to, slider_of, snapshot, standings_in,
+}
 
 with test_tabs
 
@@ -28,19 +30,6 @@ test "one tap on the lower half of Bury buries the number that was typed" {
   expect standings_in(tab)[0] == "Met with 150"
 }
 
-// It's 1837. The Orchard has two cycles of 1,875, Willow Creek has 1,000, and 617 eggs are spare.
-fn open_busy_plan(pointer: Pointer) -> BrowserTab {
-  game: List<Text> = ["O 400/17", "O 1,428/17"]
-  tab = if pointer == :mouse { open_desk(game) } else { open_phone(game) }
-  tab.click("Add a cycle in Orchard")
-  tab.type("Share of the eggs for Willow Creek", "1000")
-  tab
-}
-
-fn outcome(tab: BrowserTab) -> (Text, List<Text?>) {
-  (tab.screen(), ["journal", "draft", "are_terms_linked"].map(key => tab.stored(:local, key)))
-}
-
 // Each number here changes how much the page has to say: the first makes every wood offer spare
 // eggs, and the second takes the last of them.
 test "a press after typing does just what it would have done after Enter" {
@@ -49,11 +38,11 @@ test "a press after typing does just what it would have done after Enter" {
   (typed, control) = each(
     ("7", "Add a cycle in Willow Creek"),
     ("7", "Add spare eggs to Orchard, cycle 2"),
-    ("7", "Share of the eggs for Orchard"),
+    ("7", slider_of(:orchard)),
     ("7", "5 years in Orchard, cycle 2"),
     ("7", "Change every wood's term together"),
     ("9999", "Remove Orchard, cycle 2"),
-    ("9999", "Share of the eggs for Old Forest"),
+    ("9999", slider_of(:forest)),
     ("9999", "Add a cycle in Orchard"),
     ("9999", "Take back"),
     ("9999", "Let it ride"),
@@ -63,9 +52,9 @@ test "a press after typing does just what it would have done after Enter" {
     tab.type("Eggs in Orchard", typed)
     if is_entered { tab.press("enter") }
     scroll_to(tab, control)
-    before = outcome(tab)
+    before = snapshot(tab)
     press_once(tab, control, pointer: pointer)
-    pressed = outcome(tab)
+    pressed = snapshot(tab)
     expect pressed != before
     tab.store(:local, "draft", none)
     tab.store(:local, "are_terms_linked", none)
@@ -125,7 +114,7 @@ test "a click on the egg field reaches it from under a column's tip" {
 test "a drag of the slider's thumb reaches it from under a column's tip" {
   tab = open_desk([])
   rest_on(tab, "11 years in Orchard")
-  slider = tab.bounding_box("Share of the eggs for Orchard")
+  slider = tab.bounding_box(slider_of(:orchard))
   move_to(tab, slider.x + slider.width - 8.0, slider.y + slider.height / 2.0)
   tab.pointer_down()
   move_to(tab, slider.x + slider.width / 2.0, slider.y + slider.height / 2.0)
@@ -162,7 +151,7 @@ test "no part of any tip comes between the pointer and the page" {
 test "one press on Add spare eggs adds them, with another cycle's chart just below it" {
   pointer = each(Pointer.all)
   tab = open_busy_plan(pointer)
-  tab.type("Share of the eggs for Orchard", "100")
+  slide_to(tab, :orchard, 100)
   scroll_to(tab, "Add spare eggs to Orchard")
   press_once(tab, "Add spare eggs to Orchard", pointer: pointer)
   expect tab.is_checked("16 years in Orchard, cycle 2") and tab.value("Eggs in Orchard") == "1,875"
@@ -182,7 +171,7 @@ test "the pointer is on just what it seems to be on, all over a plan of tall and
   tab = open_busy_plan(:mouse)
   tab.resize(each(1400, 390), 3000)
   tab.click("Add a cycle in Orchard")
-  tab.type("Share of the eggs for Orchard", "100")
+  slide_to(tab, :orchard, 100)
   wait(1s)
   parts = ":is(.wood header, .picker, .eggs input, .forecast, .planner button, .planner footer)"
   for box in tab.bounding_boxes(css(parts)) {

@@ -3,18 +3,18 @@ import test_tabs { BrowserTab, becomes_true, open_tab, wait }
 import ./speaker { Speaker }
 import ./support/games { clutches }
 import ./support/listening { QuietSpeaker }
-import ./support/tabs { open_game, saved_in, standings_in, text_of }
+import ./support/tabs { open_game, saved_in, slide_to, standings_in, text_of }
 
 with test_tabs, Speaker = QuietSpeaker {}
 
 // In 1837, rides with some eggs for 17 years in the Orchard, and the rest of its room for 3.
 fn ride_from_1837(patient_eggs: Int) -> BrowserTab {
   tab = open_game(["O 400/17", "O 1,428/17"])
-  tab.type("Share of the eggs for Willow Creek", "0")
+  slide_to(tab, :creek, 0)
   tab.click("Add a cycle in Orchard")
   tab.click("3 years in Orchard, cycle 2")
-  tab.type("Share of the eggs for Orchard", "{patient_eggs}")
-  tab.type("Share of the eggs for Orchard, cycle 2", "{3750 - patient_eggs}")
+  slide_to(tab, :orchard, patient_eggs)
+  slide_to(tab, :orchard, 3750 - patient_eggs, cycle: 2)
   tab.click("Let it ride")
   tab
 }
@@ -43,7 +43,7 @@ test "a ride goes on past a commission that burying nothing would miss too" {
 test "why a ride stopped is shown through edits, until this tab or another changes the game" {
   tab = ride_from_1837(900)
   wait(20s)
-  tab.type("Share of the eggs for Orchard", "0")
+  slide_to(tab, :orchard, 0)
   expect standings_in(tab)[2] == "On course with 660" and text_of(tab, "#stopped") != ""
   mover = if each(false, true) { open_tab("/") } else { tab }
   mover.click("Take back")

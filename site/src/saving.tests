@@ -6,7 +6,9 @@ import ./journal { Journal }
 import ./speaker { Speaker }
 import ./support/games { journal_of, overlap_game }
 import ./support/listening { QuietSpeaker }
-import ./support/tabs { bury_and_skip, open_game, saved_in, saved_text, text_of }
+import ./support/tabs {
+  bury_and_skip, eggs_shown, open_game, saved_in, saved_text, slide_to, text_of,
+}
 import ./woods { Wood }
 
 with test_tabs, Speaker = QuietSpeaker {}
@@ -56,10 +58,7 @@ test "every move changes just the game that its tab shows, or else brings the ta
 test "a game goes on, with a notice, when the browser has no room to save it" {
   tab = open_game([])
   tab.set_storage_full(true)
-  for _ in 0..3 {
-    tab.click(css("#bury"))
-    tab.click("Skip")
-  }
+  for _ in 0..3 { bury_and_skip(tab) }
 
   tab.click("Take back")
   expect text_of(tab, "#year") == "1837"
@@ -108,7 +107,7 @@ fn click_if_offered(tab: BrowserTab, label: Str) {
 
 fn make_edit(tab: BrowserTab, change: Edit) {
   match change {
-    :eggs(wood, eggs) => tab.type("Share of the eggs for {wood.title}", "{eggs}")
+    :eggs(wood, eggs) => slide_to(tab, wood, eggs)
     :term(wood, term) => click_if_offered(tab, "{term.with_noun("year", "years")} in {wood.title}")
     :split(wood) => click_if_offered(tab, "Add a cycle in {wood.title}")
     :merge(wood) => click_if_offered(tab, "Remove {wood.title}, cycle 2")
@@ -119,8 +118,8 @@ fn make_edit(tab: BrowserTab, change: Edit) {
 
 // A forecast names its clutch's year, even if it has no eggs.
 fn desk(tab: BrowserTab) -> (Text, List<Text>, Bool) {
-  eggs = Wood.all.map(wood => tab.value("Eggs in {wood.title}"))
-  (text_of(tab, ".controls, .forecast"), eggs, tab.is_checked("Change every wood's term together"))
+  are_linked = tab.is_checked("Change every wood's term together")
+  (text_of(tab, ".controls, .forecast"), eggs_shown(tab), are_linked)
 }
 
 test "however the plan is edited, a reload leaves it as it was" (edits: Edits) {

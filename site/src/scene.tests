@@ -1,6 +1,6 @@
 import test_tabs { becomes_true, css, wait }
 import ./support/games { overlap_game, perfect_game }
-import ./support/tabs { open_game, saved_text, text_of }
+import ./support/tabs { open_game, saved_text, slide_to, text_of }
 
 with test_tabs
 
@@ -22,8 +22,8 @@ test "a brood is drawn in its own wood, climbing until it emerges" {
 
 test "a silent year reports its missed commission, for long enough to be read" {
   tab = open_game(["O 400/17", "O 1,428/17"])
-  tab.type("Share of the eggs for Orchard", "900")
-  tab.type("Share of the eggs for Willow Creek", "0")
+  slide_to(tab, :orchard, 900)
+  slide_to(tab, :creek, 0)
   tab.click("Bury 900 eggs")
   wait(1900ms)
   expect text_of(tab, "#year") == "1849" and text_of(tab, "#report") == ""

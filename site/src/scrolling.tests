@@ -1,7 +1,7 @@
 // A finger on a slider may be scrolling the page, or working the slider.
 import test_tabs { BrowserTab, css }
-import ./support/pointers { scroll_to, scrolled, touch }
-import ./support/tabs { eggs_shown, open_phone, slider_of, text_of }
+import ./support/pointers { open_busy_plan, scroll_to, scrolled, touch }
+import ./support/tabs { eggs_shown, open_phone, slider_of, snapshot, text_of }
 import ./woods { Wood }
 
 with test_tabs
@@ -26,23 +26,16 @@ test "a swipe up or down from a slider's middle or its thumb scrolls, and moves 
   expect text_of(tab, "#payout") == "This plan returns 1,428"
 }
 
-// All that the page says and holds in its fields, and all that it has saved.
-fn everything(tab: BrowserTab) -> (Text, List<Text?>) {
-  (tab.screen(), tab.stored_keys(:local).map(key => tab.stored(:local, key)))
-}
-
 test "no scroll changes a plan, even for a moment, wherever it starts and however it wanders" {
   set_time_limit(120s)
 
   // The Orchard is full and has two cycles, so its eggs have nowhere to come from but the others.
-  tab = open_phone(["O 400/17", "O 1,428/17"])
-  tab.click("Add a cycle in Orchard")
-  tab.type(slider_of(:creek), "1000")
-  before = everything(tab)
+  tab = open_busy_plan(:finger)
+  before = snapshot(tab)
 
   start = each(
     slider_of(:ridge),
-    "Share of the eggs for Orchard, cycle 2",
+    slider_of(:orchard, cycle: 2),
     "Eggs in Willow Creek",
     "9 years in Willow Creek",
     "Add a cycle in Orchard",
@@ -63,9 +56,9 @@ test "no scroll changes a plan, even for a moment, wherever it starts and howeve
   for path in paths {
     scroll_to(tab, start)
     touch(tab, start, 0.75, path.map(((across, down)) => (inward * across, down)))
-    expect everything(tab) == before
+    expect snapshot(tab) == before
     tab.finger_up()
-    expect everything(tab) == before
+    expect snapshot(tab) == before
   }
 }
 

@@ -1,5 +1,6 @@
 // Fingers and the mouse, for tests in which it matters just where they land.
 import test_tabs { BrowserTab, css }
+import ./tabs { open_desk, open_phone, slide_to }
 
 pub type Pointer = mouse | finger
 
@@ -38,3 +39,12 @@ pub fn scroll_to(tab: BrowserTab, target: Str, top: F64 = 400.0) {
 }
 
 pub fn scrolled(tab: BrowserTab) -> F64 { -tab.bounding_box(css("main")).y }
+
+// It's 1837. The Orchard has two cycles of 1,875, Willow Creek has 1,000, and 617 eggs are spare.
+pub fn open_busy_plan(pointer: Pointer) -> BrowserTab {
+  game: List<Text> = ["O 400/17", "O 1,428/17"]
+  tab = if pointer == :mouse { open_desk(game) } else { open_phone(game) }
+  tab.click("Add a cycle in Orchard")
+  slide_to(tab, :creek, 1000)
+  tab
+}

@@ -35,7 +35,13 @@ pub fn saved_in(tab: BrowserTab) -> Journal {
 
 pub fn text_of(tab: BrowserTab, selector: Str) -> Text { tab.texts(css(selector)).join(" | ") }
 
-pub fn slider_of(wood: Wood) -> Text { "Share of the eggs for {wood.title}" }
+pub fn slider_of(wood: Wood, cycle: Int = 1) -> Text {
+  "Share of the eggs for {wood.title}" + if cycle == 1 { "" } else { ", cycle {cycle}" }
+}
+
+pub fn slide_to(tab: BrowserTab, wood: Wood, eggs: Int, cycle: Int = 1) {
+  tab.type(slider_of(wood, cycle: cycle), "{eggs}")
+}
 
 pub fn eggs_shown(tab: BrowserTab) -> List<Text> {
   Wood.all.map(it => tab.value("Eggs in {it.title}"))
@@ -46,4 +52,9 @@ pub fn standings_in(tab: BrowserTab) -> List<Text> { tab.texts(css(".commissions
 pub fn bury_and_skip(tab: BrowserTab) {
   tab.click(css("#bury"))
   tab.click("Skip")
+}
+
+// All that the page says and holds in its fields, and all that it has saved.
+pub fn snapshot(tab: BrowserTab) -> (Text, List<(Text, Text?)>) {
+  (tab.screen(), tab.stored_keys(:local).sorted().map(key => (key, tab.stored(:local, key))))
 }
