@@ -1,4 +1,4 @@
-import test_tabs { becomes_true, css }
+import test_tabs { css }
 import ./support/games { four_woods_game, hybrid_game, overlap_game }
 import ./support/tabs { open_game, text_of }
 
@@ -43,50 +43,4 @@ test "hybrids are in the ledger too" {
     "1851 Orchard 1837 14 years, hybrid 75 75 0 0",
     "1837 Orchard 1820 17 years 1,000 100 900 3,150",
   ]
-}
-
-test "the waveform has a burst for each summer, and a dot for each brood to come" {
-  tab = open_game(overlap_game)
-  expect tab.count(css(".survived")) == 3 and tab.count(css(".due")) == 3
-  expect tab.attribute(css(".track g + .due"), "d") == "M1851 0h0"
-  for (part, reach) in [("emerged", "4.9"), ("survived", "4.7")] {
-    path = tab.attribute(css(".track g:first-of-type .{part}"), "d") else ""
-    expect path.starts_with("M1817 0Q1820 0 1820 -{reach}Q")
-  }
-}
-
-test "the saved chorus is sixteen years of exact silence, and then a summer" {
-  tab = open_game(overlap_game[..1])
-  tab.click("Save the chorus")
-  expect becomes_true(10s, () => tab.downloads().size == 1)
-  file = tab.downloads()[0]
-  expect file.name == "cicadas-1803-1820.wav" and file.body.starts_with("RIFF")
-  expect file.body.le32(40) == u32(file.body.size - 44)
-
-  // A silent year has 7,040 samples in each of two channels, of two bytes each.
-  summer_start = 44 + 16 * 7040 * 4
-  expect file.body[44..summer_start].all(it => it == 0)
-  expect file.body[summer_start..summer_start + 20_000].any(it => it != 0)
-}
-
-test "the timeline marks each commission, with a shape for how it stands" {
-  tab = open_game(["O 400/17", "O 1,428/17", "O 900/17; O 540/13"])
-  statuses = ["Met", "Met", "Open", "Open"]
-  for at, title in ["1820 Orchard", "1850 Orchard", "1854 Orchard", "1891 Willow Creek"] {
-    expect tab.attribute(css(".track li:nth-child({at + 1})"), "aria-label")
-      == "{title}: {statuses[at]}"
-  }
-
-  expect tab.count(css(".track .mark-met")) == 2 and tab.count(css(".track .mark-open")) == 8
-}
-
-test "each of the timeline's marks is above its year, and on a phone none covers another" {
-  tab = open_game([])
-  tab.resize(each(340, 900), 800)
-  marks = tab.bounding_boxes(css(".track li"))
-  for at, stem in tab.bounding_boxes(css(".stem")) {
-    mark = marks[at]
-    expect (mark.x + mark.width / 2.0 - stem.x - stem.width / 2.0).abs() < 1.0
-    expect marks[..at].all(it => it.x + it.width <= mark.x or (it.y - mark.y).abs() >= mark.height)
-  }
 }

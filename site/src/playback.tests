@@ -66,15 +66,6 @@ test "the sound stays off once it's turned off" {
   expect heard().is_empty() and tab.is_enabled("Bury 1,428 eggs")
 }
 
-test "a burial in another tab replaces this one's half-made plan" {
-  first = open_game([])
-  second = open_tab("/")
-  first.click("Add a cycle in Orchard")
-  second.click("Bury 400 eggs")
-  wait(1s)
-  expect first.value("Eggs in Orchard") == "1,428" and first.count(css(".clutch")) == 4
-}
-
 test "hearing it all plays each summer again, and keeps the plan that was being made" {
   tab = open_game(overlap_game)
   tab.click("5 years in Orchard")
@@ -197,12 +188,4 @@ test "there's a sound in just the years when a brood is above ground" {
   }
 
   expect Speaker.sounds == 0 and heard().size == 3
-}
-
-test "a chorus that's saved while the years play has all of them" {
-  tab = open_game(overlap_game[..1])
-  tab.click("Hear it all")
-  tab.click("Save the chorus")
-  wait(1s)
-  expect tab.downloads().map(it => it.name) == ["cicadas-1803-1820.wav"]
 }

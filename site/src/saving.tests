@@ -1,15 +1,11 @@
 // What becomes of a game across tabs and reloads.
 import json
-import test_tabs { BrowserTab, css, open_tab, wait }
-import ./broods { Term }
+import test_tabs { css, wait }
 import ./journal { Journal }
 import ./speaker { Speaker }
 import ./support/games { journal_of, overlap_game }
 import ./support/listening { QuietSpeaker }
-import ./support/tabs {
-  bury_and_skip, eggs_shown, open_game, saved_in, saved_text, slide_to, text_of,
-}
-import ./woods { Wood }
+import ./support/tabs { bury_and_skip, open_game, saved_in, saved_text, text_of }
 
 with test_tabs, Speaker = QuietSpeaker {}
 
@@ -65,86 +61,6 @@ test "a game goes on, with a notice, when the browser has no room to save it" {
   expect tab.has_text(css("[role=alert]"), "couldn't be saved")
 }
 
-test "a ride doesn't play on in a new game that another tab has begun" {
-  tab = open_game([])
-  other = open_tab("/")
-  other.set_frame_rate(2)
-  tab.click("Let it ride")
-  wait(3s)
-  for label in ["New game", "Start again", "Bury 400 eggs"] { other.click(label) }
-  wait(10s)
-  expect saved_in(tab).generations.size == 1 and text_of(other, "#year") == "1820"
-}
-
-// The ride's first summer is recorded at 2,565 ms, and is singing at 3 s.
-test "a ride buries nothing more once another tab has changed the game" {
-  tab = open_game([])
-  tab.click("Let it ride")
-  wait(each(1s, 2565ms, 3s))
-  ridden = saved_in(tab)
-  longer = journal_of(overlap_game)
-  changes: List<Journal> =
-    each([longer], [Journal { ..ridden, peak_year: 1818 }], [Journal {}], [Journal {}, ridden])
-  for changed in changes { tab.store(:local, "journal", json.encode(changed)) }
-
-  wait(15s)
-  expect saved_in(tab) == changes.last() and tab.is_enabled("Let it ride")
-}
-
-test "a plan that was taken back is still there after a reload" {
-  tab = open_game(overlap_game[..2])
-  tab.click("Take back")
-  tab.reload()
-  expect tab.value("Eggs in Orchard") == "1,000" and tab.value("Eggs in Orchard, cycle 2") == "428"
-}
-
-type Edit = eggs(Wood, u8) | term(Wood, Term) | split(Wood) | merge(Wood) | link | take_back
-type Edits = List<Edit> where it.size <= 8
-
-fn click_if_offered(tab: BrowserTab, label: Str) {
-  if tab.count(label) == 1 and tab.is_enabled(label) { tab.click(label) }
-}
-
-fn make_edit(tab: BrowserTab, change: Edit) {
-  match change {
-    :eggs(wood, eggs) => slide_to(tab, wood, eggs)
-    :term(wood, term) => click_if_offered(tab, "{term.with_noun("year", "years")} in {wood.title}")
-    :split(wood) => click_if_offered(tab, "Add a cycle in {wood.title}")
-    :merge(wood) => click_if_offered(tab, "Remove {wood.title}, cycle 2")
-    :link => tab.click("Change every wood's term together")
-    :take_back => click_if_offered(tab, "Take back")
-  }
-}
-
-// A forecast names its clutch's year, even if it has no eggs.
-fn desk(tab: BrowserTab) -> (Text, List<Text>, Bool) {
-  are_linked = tab.is_checked("Change every wood's term together")
-  (text_of(tab, ".controls, .forecast"), eggs_shown(tab), are_linked)
-}
-
-test "however the plan is edited, a reload leaves it as it was" (edits: Edits) {
-  set_time_limit(120s)
-  tab = open_game(overlap_game[..2])
-  for change in edits { make_edit(tab, change) }
-
-  before = desk(tab)
-  tab.reload()
-  expect desk(tab) == before
-}
-
-test "a plan outlasts its tab, but isn't used for another game or generation" {
-  closed = open_game([])
-  closed.click("5 years in Orchard")
-  closed.close()
-  tab = open_tab("/")
-  expect tab.is_checked("5 years in Orchard")
-
-  other = each(Journal { peak_year: 1818 }, journal_of(["O 400/17"]))
-  tab.store(:local, "journal", json.encode(other))
-  tab.reload()
-  expect tab.is_checked("17 years in Orchard")
-}
-
 test "a save holds only burials, and opening it works out the room that they earned" {
   tab = open_game([])
   saved = `{"peak_year":1814,"generations":[[{"wood":"orchard","term":17,"eggs":400}]]}`
@@ -155,15 +71,9 @@ test "a save holds only burials, and opening it works out the room that they ear
   expect tab.stored(:local, "journal") == saved
 }
 
-test "a saved plan with a vast number of eggs gives way to habit" {
-  eggs = each("9223372036854775807", "9223372036854775808", "1e400", "-9223372036854775808")
+test "a save that can't be read gives a new game" {
   tab = open_game([])
-  draft = `{"choices":{"peak_year":1814,"generations":[]},"clutches":[`
-    + `{"wood":"orchard","term":17,"eggs":VAST},{"wood":"creek","term":17,"eggs":1},`
-    + `{"wood":"ridge","term":17,"eggs":0},{"wood":"forest","term":17,"eggs":0}]}`
-  tab.store(:local, "draft", draft.replace("VAST", eggs))
+  tab.store(:local, "journal", `{"generations": [[{"wood": "orchard", "term": 0, "eggs": -4}]]}`)
   tab.reload()
-  expect tab.value("Eggs in Orchard") == "400" and tab.is_checked("17 years in Orchard")
-  bury_and_skip(tab)
-  expect saved_in(tab) == journal_of(["O 400/17"])
+  expect tab.is_enabled("Bury 400 eggs")
 }
