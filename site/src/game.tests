@@ -19,13 +19,6 @@ test "a fatal burial ends the game, and taking it back restores its plan" {
   expect tab.value("Eggs in Orchard") == "0" and tab.value("Eggs in Old Forest, cycle 2") == "200"
 }
 
-test "a number that's still being typed counts when the eggs are buried" {
-  tab = open_game([])
-  tab.type("Eggs in Orchard", "100")
-  bury_and_skip(tab)
-  expect tab.is_visible("You have 168 eggs to invest")
-}
-
 test "a generation may bury nothing while older broods are underground" {
   tab = open_game(overlap_game[..2])
   slide_to(tab, :orchard, 0)

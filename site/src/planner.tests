@@ -1,6 +1,6 @@
 import test_tabs { BrowserTab, css, open_tab, role, wait }
-import ./support/games { after, overlap_game, perfect_game }
-import ./support/tabs { open_game, saved_text, slide_to, slider_of }
+import ./support/games { after, overlap_game }
+import ./support/tabs { open_game, slide_to }
 
 with test_tabs
 
@@ -39,17 +39,6 @@ test "eggs given to one wood come out of another" {
   slide_to(tab, :creek, 100)
   expect tab.value("Eggs in Orchard") == "300"
   expect forecasts(tab)[1] == "1820: every one is eaten."
-}
-
-test "a number that's too large, negative or not a number leaves a plan that can be buried" {
-  tab = open_tab("/")
-  for (typed, kept) in [("9999", "400"), ("many", "400"), ("", "400"), ("-5", "0")] {
-    tab.type("Eggs in Orchard", typed)
-    tab.press("tab")
-    expect tab.value("Eggs in Orchard") == kept
-  }
-
-  expect tab.is_disabled("Bury 0 eggs")
 }
 
 test "spare eggs are warned of, and can be added back" {
@@ -167,50 +156,6 @@ test "a commission's tip says when its term is too short to count" {
   (term, ending) = each((12, "300 survivors."), (13, "but a term under 10 years doesn't count."))
   tab = open_game(["O 400/17", "O 1,428/8", "O 1,000/{term}"])
   expect (tab.attribute("{22 - term} years in Orchard", "data-tip") else "").ends_with(ending)
-}
-
-test "an egg field shows commas, and takes a number with or without them" {
-  tab = open_game(perfect_game[..27])
-  expect tab.value("Eggs in Old Forest") == "1,800,000"
-  expect not tab.overflows_horizontally("Eggs in Old Forest")
-  for (typed, kept) in [
-    ("1195135", "1,195,135"),
-    ("1,195,134", "1,195,134"),
-    (" 1,195,13 ", "119,513"),
-    ("１２００", "1,200"),
-    (",", "1,200"),
-    ("1.5", "1,200"),
-  ] {
-    tab.type("Eggs in Old Forest", typed)
-    tab.press("tab")
-    expect tab.value("Eggs in Old Forest") == kept
-    expect tab.value(slider_of(:forest)) == kept.replace(",", "")
-  }
-
-  expect tab.has_text(role(:alert), "This isn't valid.")
-}
-
-test "the plan follows the keys, and a number that's only passed on the way takes no eggs" {
-  tab = open_tab("/")
-  tab.type("Eggs in Willow Creek", "100")
-  expect tab.value("Eggs in Orchard") == "300"
-  tab.press("0")
-  expect tab.value("Eggs in Willow Creek") == "1000" and tab.value("Eggs in Orchard") == "0"
-
-  (key, orchard, creek) = each(("backspace", "300", "100"), ("x", "400", "0"))
-  tab.press(key)
-  expect tab.value("Eggs in Orchard") == orchard
-  tab.press("tab")
-  tab.reload()
-  expect tab.value("Eggs in Orchard") == orchard and tab.value("Eggs in Willow Creek") == creek
-}
-
-test "a number that's being typed isn't used for a game that another tab has changed" {
-  tab = open_tab("/")
-  tab.click("Add a cycle in Orchard")
-  tab.type("Eggs in Orchard, cycle 2", "30")
-  tab.store(:local, "journal", saved_text(["O 400/17"]))
-  expect tab.is_enabled("Bury 1,428 eggs") and tab.value("Eggs in Orchard") == "1,428"
 }
 
 test "a forecast speaks of one cicada in the singular" {

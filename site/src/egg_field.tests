@@ -1,11 +1,45 @@
-// However an egg field is left, it then shows the eggs that its cycle will bury.
-import test_tabs { BrowserTab, css, role }
-import ./support/games { clutches }
-import ./support/pointers { scroll_to, scrolled, touch }
-import ./support/tabs { bury_and_skip, eggs_shown, open_phone, saved_in, slide_to, slider_of }
+// What an egg field reads, and that however it's left, it shows the eggs that its cycle will bury.
+import test_tabs { BrowserTab, css, open_tab, role }
+import ./support/games { clutches, perfect_game }
+import ./support/pointers { Pointer, press_once, scroll_to, scrolled, touch }
+import ./support/tabs {
+  bury_and_skip, eggs_shown, open_game, open_phone, saved_in, slide_to, slider_of,
+}
 import ./woods { Wood }
 
 with test_tabs
+
+test "an egg field shows commas, and takes a number with or without them" {
+  tab = open_game(perfect_game[..27])
+  expect tab.value("Eggs in Old Forest") == "1,800,000"
+  expect not tab.overflows_horizontally("Eggs in Old Forest")
+  for (typed, kept) in [
+    ("1195135", "1,195,135"),
+    ("1,195,134", "1,195,134"),
+    (" 1,195,13 ", "119,513"),
+    ("１２００", "1,200"),
+    (",", "1,200"),
+    ("1.5", "1,200"),
+  ] {
+    tab.type("Eggs in Old Forest", typed)
+    tab.press("tab")
+    expect tab.value("Eggs in Old Forest") == kept
+    expect tab.value(slider_of(:forest)) == kept.replace(",", "")
+  }
+
+  expect tab.has_text(role(:alert), "This isn't valid.")
+}
+
+test "a number that's too large, negative or not a number leaves a plan that can be buried" {
+  tab = open_tab("/")
+  for (typed, kept) in [("9999", "400"), ("many", "400"), ("", "400"), ("-5", "0")] {
+    tab.type("Eggs in Orchard", typed)
+    tab.press("tab")
+    expect tab.value("Eggs in Orchard") == kept
+  }
+
+  expect tab.is_disabled("Bury 0 eggs")
+}
 
 // Habit's plan has 3,750 eggs in the Orchard, which is full, and 1,617 in Willow Creek.
 fn open_1837() -> BrowserTab { open_phone(["O 400/17", "O 1,428/17"]) }
@@ -195,4 +229,23 @@ test "a finger on a slider doesn't choose again the column that has the focus" {
   tab.focus("7 years in Orchard")
   tap_slider(tab, :creek, 0.0)
   expect eggs_shown(tab) == ["3,750", "0", "0", "0"] and tab.is_checked("17 years in Willow Creek")
+}
+
+test "the notice of an unreadable number doesn't take the press that brings it up" {
+  pointer = each(Pointer.all)
+  tab = open_phone([])
+  tab.type("Eggs in Orchard", "1.5")
+  column = each("9 years in Orchard", "15 years in Orchard")
+  scroll_to(tab, column, top: 705.0)
+  press_once(tab, column, pointer: pointer)
+  expect tab.is_checked(column) and tab.value("Eggs in Orchard") == "400"
+}
+
+test "a tap on a wood's name leaves its field, and chooses no term" {
+  tab = open_phone([])
+  tab.type("Eggs in Orchard", "1.5")
+  name = css("#plan-orchard h3")
+  scroll_to(tab, name)
+  press_once(tab, name, pointer: :finger)
+  expect tab.is_checked("17 years in Orchard") and tab.value("Eggs in Orchard") == "400"
 }
