@@ -1,5 +1,5 @@
 import test_tabs { css }
-import ./support/games { overlap_game }
+import ./support/games { habit_game, overlap_game }
 import ./support/tabs { open_game }
 
 with test_tabs
@@ -12,6 +12,11 @@ test "the waveform has a burst for each summer, and a dot for each brood to come
     path = tab.attribute(css(".track g:first-of-type .{part}"), "d") else ""
     expect path.starts_with("M1817 0Q1820 0 1820 -{reach}Q")
   }
+}
+
+test "a burst's tip adds up its summer's woods" {
+  tab = open_game(habit_game(3))
+  expect tab.attribute(css(".track g:last-of-type"), "data-tip") == "1854: 3,510 of 5,367 survived"
 }
 
 test "the timeline marks each commission, with a shape for how it stands" {

@@ -1,5 +1,5 @@
-import test_tabs { css }
-import ./support/games { four_woods_game, hybrid_game, overlap_game }
+import test_tabs { css, role }
+import ./support/games { four_woods_game, habit_game, hybrid_game, overlap_game }
 import ./support/tabs { open_game, text_of }
 
 with test_tabs
@@ -43,4 +43,13 @@ test "hybrids are in the ledger too" {
     "1851 Orchard 1837 14 years, hybrid 75 75 0 0",
     "1837 Orchard 1820 17 years 1,000 100 900 3,150",
   ]
+}
+
+test "the ledger sorts by a column's numbers, and a second press reverses it" {
+  tab = open_game(habit_game(3))
+  survived = css(".ledger tbody tr > :nth-child(7)")
+  tab.click(role(:button, "Survived"))
+  expect tab.texts(survived) == ["0", "340", "1,278", "3,510"]
+  tab.click(role(:button, "Survived"))
+  expect tab.texts(survived) == ["3,510", "1,278", "340", "0"]
 }

@@ -1,4 +1,4 @@
-import test_tabs { css, open_tab, wait }
+import test_tabs { becomes_true, css, open_tab, wait }
 import ./support/games { four_woods_game, hybrid_game, overlap_game, summer_in }
 import ./support/listening { QuietSpeaker }
 import ./support/tabs { open_game, saved_text, slide_to, text_of }
@@ -83,6 +83,21 @@ test "turning the sound off stops a summer that's playing" {
   stops = Speaker.stop.calls.size
   tab.click("Sound")
   expect Speaker.stop.calls.size == stops + 1
+}
+
+test "sound that's turned on during a summer starts with the next one" {
+  tab = open_game(["O 400/17", "O 1,428/17"])
+  tab.click("Sound")
+  tab.click("Hear it all")
+  wait(3s)
+  expect text_of(tab, "#year") == "1820"
+  tab.click("Sound")
+  expect becomes_true(10s, () => text_of(tab, "#year") == "1836")
+  expect heard().is_empty()
+  wait(1m)
+
+  // This is the 1,428 of 1837.
+  expect heard() == ["2.39"]
 }
 
 // A test's worker takes 10 ms to record a summer, and a real one up to a third of a second.

@@ -65,6 +65,25 @@ test "a ride stops before habit spoils a commission, and the next ride buries th
   expect text_of(tab, "#year") == "1854" and standings_in(tab)[2] == "Missed with 0"
 }
 
+test "a ride that stops names every commission that habit would spoil"
+    with Speaker = QuietSpeaker {} {
+  tab = open_game(["O 400/17", "O 1,428/17"])
+  slide_to(tab, :creek, 0)
+  for _ in 0..2 { tab.click("Add a cycle in Orchard") }
+  tab.click("13 years in Orchard, cycle 2")
+  tab.click("3 years in Orchard, cycle 3")
+  for index, eggs in [1800, 900, 1050] { slide_to(tab, :orchard, eggs, cycle: index + 1) }
+
+  tab.click("Let it ride")
+  wait(20s)
+  expect saved_in(tab) == journal_of(["O 400/17", "O 1,428/17", "O 1,800/17; O 900/13; O 1,050/3"])
+  expect text_of(tab, "#year") == "1840" and tab.is_visible("You have 754 eggs to invest")
+  expect tab.has_text(
+    css("#stopped"),
+    "the Orchard commission of 1850 and the Orchard commission of 1854",
+  )
+}
+
 test "a ride goes on past a commission that burying nothing would miss too"
     with Speaker = QuietSpeaker {} {
   tab = ride_from_1837(839)

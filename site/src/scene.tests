@@ -43,6 +43,15 @@ test "the report counts just the survivors that count for its commission" {
   expect text_of(tab, ".result") == "Orchard commission: missed with 0 of 300."
 }
 
+test "the report names a summer by how many survived it" {
+  (game, report): (List<Text>, Text) = each(
+    (["O 60/17"], "A feast for the birds: 60 emerged, 60 eaten, 0 survived."),
+    (["O 400/17", "O 1,149/17"], "A whisper: 1,149 emerged, 150 eaten, 999 survived."),
+    (["O 400/17", "O 1,150/17"], "A hum: 1,150 emerged, 150 eaten, 1,000 survived."),
+  )
+  expect open_game(game).texts(css("#report span"))[0] == report
+}
+
 test "the sky has more birds at their peak, and more again in a boom" {
   tab = open_game(["O 400/17"])
   expect tab.count(css("#plot-orchard .bird")) == 2

@@ -3,8 +3,8 @@ import test_tabs { css, open_tab }
 import ./support/games { journal_of }
 import ./support/pointers { Pointer, open_busy_plan, press_once, scroll_to }
 import ./support/tabs {
-  bury_and_skip, open_desk, open_game, open_phone, saved_in, saved_text, slider_of, snapshot,
-  standings_in,
+  bury_and_skip, eggs_shown, open_desk, open_game, open_phone, saved_in, saved_text, slider_of,
+  snapshot, standings_in, text_of,
 }
 
 with test_tabs
@@ -24,12 +24,32 @@ test "the plan follows the keys, and a number that's only passed on the way take
   expect tab.value("Eggs in Orchard") == orchard and tab.value("Eggs in Willow Creek") == creek
 }
 
+test "a number counts as it's typed, but is saved only once it's entered" {
+  is_entered = each(false, true)
+  tab = open_game([])
+  tab.type("Eggs in Orchard", "210")
+  expect tab.is_enabled("Bury 210 eggs")
+  if is_entered { tab.press("enter") }
+  tab.reload()
+  expect tab.value("Eggs in Orchard") == if is_entered { "210" } else { "400" }
+}
+
 test "a number that's being typed isn't used for a game that another tab has changed" {
   tab = open_tab("/")
   tab.click("Add a cycle in Orchard")
   tab.type("Eggs in Orchard, cycle 2", "30")
   tab.store(:local, "journal", saved_text(["O 400/17"]))
   expect tab.is_enabled("Bury 1,428 eggs") and tab.value("Eggs in Orchard") == "1,428"
+}
+
+test "a number that's still in its field after another tab buries is entered in the new generation" {
+  tab = open_game([])
+  tab.type("Eggs in Willow Creek", "100")
+  tab.store(:local, "journal", saved_text(["O 400/17"]))
+  expect eggs_shown(tab) == ["1,428", "100", "0", "0"]
+    and text_of(tab, ".wood.used h3") == "Orchard"
+  tab.press("tab")
+  expect eggs_shown(tab) == ["1,328", "100", "0", "0"]
 }
 
 test "a number that's still being typed counts when the eggs are buried" {

@@ -1,18 +1,25 @@
-import test_tabs { css }
-import ./support/games { habit_game, perfect_game }
-import ./support/tabs { bury_and_skip, open_game, slide_to, standings_in, text_of }
+import test_tabs { BrowserTab, becomes_true, css }
+import ./support/games { clutches, habit_game, perfect_game }
+import ./support/tabs { bury_and_skip, open_game, saved_in, slide_to, standings_in, text_of }
 import ./woods { Wood }
 
 with test_tabs
+
+// Habit's plan wins the first game in 1961, if it's buried for these terms.
+const winning_terms: List<Int> = [17, 16, 17, 17, 12, 17, 17, 17, 14, 14]
+
+fn bury_for(tab: BrowserTab, term: Int) {
+  tab.click("{term.with_noun("year", "years")} in Orchard")
+  bury_and_skip(tab)
+}
 
 // These figures come from the model in model.tests.
 test "ten well-timed generations win the first game" {
   set_time_limit(120s)
   tab = open_game([])
-  for term in [17, 16, 17, 17, 12, 17, 17, 17, 14, 14] {
+  for term in winning_terms {
     expect tab.count(css(".milestone")) == 0
-    tab.click("{term} years in Orchard")
-    bury_and_skip(tab)
+    bury_for(tab, term)
   }
 
   expect tab.is_visible("You did it: a million survived the summer of 1961.")
@@ -24,6 +31,58 @@ test "ten well-timed generations win the first game" {
   expect tab.is_checked("7 years in Orchard") and tab.count(css("#plan-orchard .term")) == 7
   bury_and_skip(tab)
   expect tab.is_visible("A million voices, first heard in 1961")
+}
+
+test "the summers on the way to a win grow from a chorus to a thunder" {
+  set_time_limit(120s)
+  tab = open_game([])
+  var names = Map<Text, Text>()
+  for term in winning_terms {
+    bury_for(tab, term)
+    names[text_of(tab, "#year")] = text_of(tab, "#report").cut(':').0
+  }
+
+  expect names.get("1870") == "A chorus" and names.get("1933") == "A roar"
+  expect names.get("1961") == "A thunder"
+  expect text_of(tab, ".milestone")
+    == "You did it: a million survived the summer of 1961. Play on to 2024 for a louder one."
+}
+
+// Wins in 1961, and then buries just one egg, which is eaten the next year.
+fn win_and_die_out() -> BrowserTab {
+  tab = open_game([])
+  for term in winning_terms { bury_for(tab, term) }
+  for wood in Wood.all {
+    slide_to(tab, wood, if wood == :orchard { 1 } else { 0 })
+  }
+
+  bury_for(tab, 1)
+  tab
+}
+
+test "a win stands even if the dynasty then dies out" {
+  set_time_limit(120s)
+  tab = win_and_die_out()
+  expect saved_in(tab).generations.last() == clutches("O 1/1")
+  expect text_of(tab, "#year") == "1962"
+  expect text_of(tab, ".verdict h2") == "A million voices, first heard in 1961"
+  expect tab.has_text(css("#totals"), "sang for 11 summers in 159 years")
+}
+
+test "the verdict goes while the whole dynasty is heard, and Skip brings it back" {
+  set_time_limit(120s)
+  tab = win_and_die_out()
+  tab.click("Hear the whole dynasty")
+  for year in 1804..=1820 {
+    expect becomes_true(1s, () => text_of(tab, "#year") == "{year}")
+    expect tab.count(css(".verdict")) == 0
+    expect text_of(tab, ".controls h2")
+      == if year < 1820 { "The woods are silent" } else { "Listen" }
+  }
+
+  tab.click("Skip")
+  expect text_of(tab, "#year") == "1962"
+  expect text_of(tab, ".verdict h2") == "A million voices, first heard in 1961"
 }
 
 test "the verdict says that they're still singing only if some survived the summer of 2024" {
