@@ -3,13 +3,14 @@ import icons { Icon }
 import ./forecast
 import ./game
 import ./playback
+import ./riding
 
 pub view Controls() {
   <div class="controls" tabindex="-1">
     <hgroup>
       if playback.is_playing { <Waiting/> } else { <Advice/> }
       <p id="stopped" class="lost" role="status">
-        if not playback.is_playing and not game.stopped_for.is_empty() { {why_stopped()} }
+        if not playback.is_playing and not riding.stopped_for.is_empty() { {why_stopped()} }
       </p>
     </hgroup>
     <div class="buttons">
@@ -21,7 +22,7 @@ pub view Controls() {
 }
 
 fn why_stopped() -> Text {
-  names = game.stopped_for.map(it => "the {it.wood.title} commission of {it.year}").join(" and ")
+  names = riding.stopped_for.map(it => "the {it.wood.title} commission of {it.year}").join(" and ")
   "The ride stopped, because habit's plan would spoil {names}, which burying nothing would meet."
 }
 
@@ -69,11 +70,11 @@ view RideButton() {
   <button
     class="ride"
     data-tip="Bury this plan, and let each generation repeat its parents' term"
-    disabled={not game.is_riding and (playback.is_playing or not game.can_bury)}
+    disabled={not riding.is_on and (playback.is_playing or not game.can_bury)}
     on.click={playback.toggle_riding()}
   >
-    <Icon name={if game.is_riding { icons.hand } else { icons.repeat }}/>
-    if game.is_riding { "Stop riding" } else { "Let it ride" }
+    <Icon name={if riding.is_on { icons.hand } else { icons.repeat }}/>
+    if riding.is_on { "Stop riding" } else { "Let it ride" }
   </button>
 }
 

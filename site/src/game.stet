@@ -1,12 +1,11 @@
 // The game in progress: the saved journal, and the plan that's being drafted.
 import json { Json }
 import storage
-import ./broods { Term }
-import ./commissions { Commission }
 import ./dynasty { Clutch }
 import ./journal { Journal }
+import ./linking
 import ./plans { Plan }
-import ./standings
+import ./riding
 import ./woods { Wood }
 
 // A plan that the player has changed. It's only for the generation that follows these choices.
@@ -18,7 +17,6 @@ data Typing { index: Int, draft: Draft }
 
 live saved = storage.slot("journal", Journal {}, on.outside_change: catch_up())
 live saved_draft = storage.slot<Draft?>("draft", none)
-live link_setting = storage.slot("are_terms_linked", true)
 
 // Each tab has a draft of its own, which starts as the last one that was saved.
 var draft: Draft? = @saved_draft.value
@@ -26,18 +24,6 @@ var draft: Draft? = @saved_draft.value
 // The plan follows a number as it's typed, so that nothing moves under the press that leaves its
 // field.
 var typing: Typing? = none
-
-// While this is true, each new generation is buried by habit, without asking the player.
-pub var is_riding = false
-
-// The commissions that a ride stopped for, in this generation.
-pub var stopped_for: List<Commission> = []
-
-// Whether choosing one wood's term moves the other woods' too.
-pub live are_terms_linked = @link_setting.value
-
-// The term that was last chosen for every wood at once, in this generation.
-var linked_term: Term? = none
 
 pub live choices = @saved.value
 pub live dynasty = @choices.replay()
@@ -57,7 +43,7 @@ fn set_draft(revised: Plan?) {
   @saved_draft.set(@draft)
 }
 
-fn revise(change: fn(edit Plan)) {
+pub fn revise(change: fn(edit Plan)) {
   var revised = copy @plan
   change(edit revised)
   set_draft(revised)
@@ -96,38 +82,12 @@ pub fn split(wood: Wood) { revise(it => it.split(wood)) }
 
 pub fn merge(index: Int) { revise(it => it.merge(index)) }
 
-pub fn set_term(index: Int, term: Term) {
-  if @are_terms_linked and not plans.is_extra(index) {
-    revise(it => it.set_term_everywhere(term))
-    @linked_term = term
-  } else {
-    revise(it => it.set_term(index, term))
-    if not plans.is_extra(index) { @linked_term = none }
-  }
-}
-
-// The term that the other woods moved to, if this one couldn't because its other cycle has it.
-pub fn term_refused_in(wood: Wood) -> Term? {
-  term = try @linked_term
-  if @are_terms_linked and not @plan.allows_term(Int(wood), term) { term } else { none }
-}
-
-pub fn link_terms(are_linked: Bool) { @link_setting.set(are_linked) }
-
-pub fn set_riding(is_wanted: Bool) { @is_riding = is_wanted }
-
 // A generation can bury nothing only if older broods will carry the dynasty on.
 pub live can_bury = not @dynasty.is_over() and @plan.placed() + @dynasty.nymphs() > 0
 
 // Returns whether the plan was buried.
 pub fn bury() -> Bool {
   @can_bury and save(Journal { ..@choices, generations: @choices.generations + [@plan.to_bury()] })
-}
-
-// Buries a ride's next generation, whose plan is habit's, unless that would spoil a commission.
-pub fn ride_on() {
-  @stopped_for = standings.spoiled_by(@plan.to_bury(), @dynasty)
-  if @stopped_for.is_empty() { _ = bury() }
 }
 
 pub fn take_back() {
@@ -160,11 +120,12 @@ fn save(changed: Journal) -> Bool {
 
 // Another tab has changed the game.
 fn catch_up() {
-  @is_riding = false
+  riding.stop()
   drop_notices()
 }
 
+// These are about one generation's plan.
 fn drop_notices() {
-  @stopped_for = []
-  @linked_term = none
+  riding.drop_notice()
+  linking.drop_notice()
 }

@@ -1,5 +1,5 @@
 // The desk at which a generation's eggs are divided.
-import ./game
+import ./linking
 import ./playback
 import ./term_picker
 import ./wood_card { WoodCard }
@@ -16,8 +16,8 @@ pub view Planner() {
         <input
           type="checkbox"
           role="switch"
-          checked={game.are_terms_linked}
-          on.change={game.link_terms(checked)}
+          checked={linking.is_on}
+          on.change={linking.set_on(checked)}
         />
         "Change every wood's term together"
       </label>

@@ -6,6 +6,7 @@ import ./broods { first_year }
 import ./closing
 import ./commissions { Commission }
 import ./game
+import ./riding
 import ./score
 import ./speaker { Speaker }
 import ./standings
@@ -43,8 +44,12 @@ pub fn bury() {
 }
 
 pub fn toggle_riding() {
-  game.set_riding(not game.is_riding and game.can_bury)
-  if game.is_riding { bury() }
+  if riding.is_on {
+    riding.stop()
+  } else if game.can_bury {
+    riding.start()
+    bury()
+  }
 }
 
 pub fn listen_from_start() { play_after(first_year) }
@@ -61,7 +66,7 @@ action play_after(start: Int) {
   while year < game.dynasty.year {
     year += 1
     await play_year(year)
-    if game.is_riding and year == game.dynasty.year { game.ride_on() }
+    if riding.is_on and year == game.dynasty.year { riding.bury_next() }
   }
 
   finish()
@@ -132,7 +137,7 @@ pub fn skip() {
 fn finish() {
   hush()
   @playing_year = none
-  game.set_riding(false)
+  riding.stop()
 }
 
 pub fn toggle_sound() { @sound_setting.set(not @has_sound) }

@@ -4,6 +4,7 @@ import ./broods { Term }
 import ./commissions { shortest_counting_term }
 import ./forecast { Prospect }
 import ./game
+import ./linking
 import ./woods { Wood }
 
 pub fn strength(term: Term) -> Text { (F64(broods.eggs_per_ten(term)) / 10.0).to_fixed(1) }
@@ -23,7 +24,7 @@ pub view TermPicker(index: Int, label: Str) {
           data-tip={tip(prospect, @clutch.wood)}
           checked={prospect.term == @clutch.term}
           disabled={not game.plan.allows_term(index, prospect.term)}
-          on.change={game.set_term(index, prospect.term)}
+          on.change={linking.choose_term(index, prospect.term)}
         />
         if commissions.due_in(@clutch.wood, prospect.year) is not none { <CommissionMark/> }
         <Column prospect={prospect} eggs={@clutch.eggs} tallest={@tallest else 1}/>

@@ -4,6 +4,7 @@ import icons { Icon }
 import ./dynasty { Clutch }
 import ./forecast
 import ./game
+import ./linking
 import ./numerals { Numeral }
 import ./plans
 import ./slider { Slider }
@@ -26,7 +27,7 @@ pub view WoodCard(wood: Wood) {
       <p class="room">"Room for {game.dynasty.colony(wood).free_room().with_commas()}"</p>
       <p class="rhythm">"{wood.birds} peak every {wood.period} years"</p>
       <p class="behind" role="status">
-        if game.term_refused_in(wood) is some(term) {
+        if linking.term_refused_in(wood) is some(term) {
           "{wood.title} stays at {game.plan.clutches[Int(wood)].term.with_noun("year", "years")}, "
           "because another of its cycles already has {term}."
         }
