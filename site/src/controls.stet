@@ -1,5 +1,6 @@
 // The bar that says what to do next, and has the buttons for it.
 import icons { Icon }
+import ./draft
 import ./forecast
 import ./game
 import ./playback
@@ -37,15 +38,15 @@ view Waiting() {
 }
 
 view Advice() {
-  spare = game.plan.spare()
+  spare = draft.plan.spare()
 
-  payout = forecast.payout(game.dynasty, game.plan)
+  payout = forecast.payout(game.dynasty, draft.plan)
 
   <h2>"You have {game.dynasty.eggs.with_noun("egg", "eggs")} to invest"</h2>
-  <p id="payout" class.lost={payout < game.plan.placed()}>
+  <p id="payout" class.lost={payout < draft.plan.placed()}>
     "This plan returns {payout.with_commas()}"
   </p>
-  if spare > 0 and game.plan.fills_every_wood() {
+  if spare > 0 and draft.plan.fills_every_wood() {
     <p>"Every wood is full, so there's no room for the other {spare.with_commas()}."</p>
   } else if spare > 0 {
     <p class="lost">"You'll lose {spare.with_noun("egg", "eggs")} left unburied."</p>
@@ -86,6 +87,6 @@ view BuryButton() {
     on.click={playback.bury()}
   >
     <Icon name={icons.shovel}/>
-    if playback.is_playing { "Bury" } else { "Bury {game.plan.placed().with_noun("egg", "eggs")}" }
+    if playback.is_playing { "Bury" } else { "Bury {draft.plan.placed().with_noun("egg", "eggs")}" }
   </button>
 }

@@ -1,8 +1,6 @@
 // What becomes of a half-made plan across tabs and reloads.
-import json
 import test_tabs { BrowserTab, css, open_tab, wait }
 import ./broods { Term }
-import ./journal { Journal }
 import ./speaker { Speaker }
 import ./support/games { journal_of, overlap_game }
 import ./support/listening { QuietSpeaker }
@@ -68,10 +66,10 @@ test "a plan outlasts its tab, but isn't used for another game or generation" {
 test "a saved plan with a vast number of eggs gives way to habit" {
   eggs = each("9223372036854775807", "9223372036854775808", "1e400", "-9223372036854775808")
   tab = open_game([])
-  draft = `{"choices":{"peak_year":1814,"generations":[]},"clutches":[`
+  saved = `{"choices":{"peak_year":1814,"generations":[]},"clutches":[`
     + `{"wood":"orchard","term":17,"eggs":VAST},{"wood":"creek","term":17,"eggs":1},`
     + `{"wood":"ridge","term":17,"eggs":0},{"wood":"forest","term":17,"eggs":0}]}`
-  tab.store(:local, "draft", draft.replace("VAST", eggs))
+  tab.store(:local, "draft", saved.replace("VAST", eggs))
   tab.reload()
   expect tab.value("Eggs in Orchard") == "400" and tab.is_checked("17 years in Orchard")
   bury_and_skip(tab)

@@ -1,7 +1,7 @@
 // Choosing a term, which moves every wood's first cycle while the woods' terms are linked.
 import storage
 import ./broods { Term }
-import ./game
+import ./draft
 import ./plans
 import ./woods { Wood }
 
@@ -16,10 +16,10 @@ pub fn set_on(is_wanted: Bool) { @setting.set(is_wanted) }
 
 pub fn choose_term(index: Int, term: Term) {
   if @is_on and not plans.is_extra(index) {
-    game.revise(it => it.set_term_everywhere(term))
+    draft.revise(it => it.set_term_everywhere(term))
     @linked_term = term
   } else {
-    game.revise(it => it.set_term(index, term))
+    draft.revise(it => it.set_term(index, term))
     if not plans.is_extra(index) { @linked_term = none }
   }
 }
@@ -27,7 +27,7 @@ pub fn choose_term(index: Int, term: Term) {
 // The term that the other woods moved to, if this one couldn't because its other cycle has it.
 pub fn term_refused_in(wood: Wood) -> Term? {
   term = try @linked_term
-  if @is_on and not game.plan.allows_term(Int(wood), term) { term } else { none }
+  if @is_on and not draft.plan.allows_term(Int(wood), term) { term } else { none }
 }
 
 pub fn drop_notice() { @linked_term = none }

@@ -5,6 +5,7 @@ import worker
 import ./broods { first_year }
 import ./closing
 import ./commissions { Commission }
+import ./draft
 import ./game
 import ./riding
 import ./score
@@ -35,7 +36,7 @@ pub live summer = summers.summer_of(@shown, @shown.year)
 pub live summers_so_far = summers.all_summers(@shown)
 
 // The plan is for the game's own year, so it's left out while earlier ones are being played.
-pub live commissions = standings.all(@shown, if @is_playing { [] } else { game.plan.to_bury() })
+pub live commissions = standings.all(@shown, if @is_playing { [] } else { draft.plan.to_bury() })
 
 pub fn bury() {
   if @is_playing { return }

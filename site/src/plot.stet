@@ -1,6 +1,7 @@
 // One wood in cross-section: its birds, its trees, and the broods among its roots.
 import ./broods { Brood }
 import ./commissions { Commission }
+import ./draft
 import ./game
 import ./playback
 import ./scenery { Stand, ground, height, width }
@@ -51,7 +52,7 @@ pub view Plot(wood: Wood) {
 view PlannedBroods(wood: Wood) {
   year = game.dynasty.year
 
-  for clutch in game.plan.to_bury().filter(it => it.wood == wood) key clutch.term {
+  for clutch in draft.plan.to_bury().filter(it => it.wood == wood) key clutch.term {
     brood = Brood { laid: year, term: clutch.term, size: clutch.eggs }
     <path
       class="planned"

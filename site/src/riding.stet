@@ -1,5 +1,6 @@
 // A ride, on which each new generation is buried by habit, without asking the player.
 import ./commissions { Commission }
+import ./draft
 import ./game
 import ./standings
 
@@ -15,7 +16,7 @@ pub fn stop() { @is_on = false }
 // A new generation's plan is habit's. If that would spoil a commission, it isn't buried, so the
 // years run out and playback.stet ends the ride.
 pub fn bury_next() {
-  @stopped_for = standings.spoiled_by(game.plan.to_bury(), game.dynasty)
+  @stopped_for = standings.spoiled_by(draft.plan.to_bury(), game.dynasty)
   if @stopped_for.is_empty() { _ = game.bury() }
 }
 

@@ -2,6 +2,7 @@
 import icons { Icon }
 import ./broods { Term }
 import ./commissions { shortest_counting_term }
+import ./draft
 import ./forecast { Prospect }
 import ./game
 import ./linking
@@ -10,8 +11,8 @@ import ./woods { Wood }
 pub fn strength(term: Term) -> Text { (F64(broods.eggs_per_ten(term)) / 10.0).to_fixed(1) }
 
 pub view TermPicker(index: Int, label: Str) {
-  live clutch = game.plan.clutches[index]
-  live prospects = forecast.prospects(game.dynasty.colony(@clutch.wood), game.plan.siblings(index))
+  live clutch = draft.plan.clutches[index]
+  live prospects = forecast.prospects(game.dynasty.colony(@clutch.wood), draft.plan.siblings(index))
   live tallest = @prospects.map(it => max(it.appetite.total(), it.company + @clutch.eggs)).max()
 
   <div class="picker" role="radiogroup" aria-label="Years underground in {label}">
@@ -23,7 +24,7 @@ pub view TermPicker(index: Int, label: Str) {
           aria-label="{prospect.term.with_noun("year", "years")} in {label}"
           data-tip={tip(prospect, @clutch.wood)}
           checked={prospect.term == @clutch.term}
-          disabled={not game.plan.allows_term(index, prospect.term)}
+          disabled={not draft.plan.allows_term(index, prospect.term)}
           on.change={linking.choose_term(index, prospect.term)}
         />
         if commissions.due_in(@clutch.wood, prospect.year) is not none { <CommissionMark/> }

@@ -1,6 +1,7 @@
 // The controls for one wood's share of a generation.
 import browser
 import icons { Icon }
+import ./draft
 import ./dynasty { Clutch }
 import ./forecast
 import ./game
@@ -9,11 +10,12 @@ import ./numerals { Numeral }
 import ./plans
 import ./slider { Slider }
 import ./term_picker { TermPicker }
+import ./typing
 import ./woods { Wood }
 
 pub view WoodCard(wood: Wood) {
-  live indexes = game.plan.indexes_in(wood)
-  live is_used = game.plan.to_bury().any(it => it.wood == wood)
+  live indexes = draft.plan.indexes_in(wood)
+  live is_used = draft.plan.to_bury().any(it => it.wood == wood)
 
   <section
     id="plan-{wood.name}"
@@ -28,7 +30,7 @@ pub view WoodCard(wood: Wood) {
       <p class="rhythm">"{wood.birds} peak every {wood.period} years"</p>
       <p class="behind" role="status">
         if linking.term_refused_in(wood) is some(term) {
-          "{wood.title} stays at {game.plan.clutches[Int(wood)].term.with_noun("year", "years")}, "
+          "{wood.title} stays at {draft.plan.clutches[Int(wood)].term.with_noun("year", "years")}, "
           "because another of its cycles already has {term}."
         }
       </p>
@@ -36,8 +38,12 @@ pub view WoodCard(wood: Wood) {
     for place, index in @indexes key place {
       <ClutchEditor index={index} label={label_for(wood, place)}/>
     }
-    if @is_used and game.plan.free_term(wood) is not none {
-      <button class="link add" aria-label="Add a cycle in {wood.title}" on.click={game.split(wood)}>
+    if @is_used and draft.plan.free_term(wood) is not none {
+      <button
+        class="link add"
+        aria-label="Add a cycle in {wood.title}"
+        on.click={draft.revise(it => it.split(wood))}
+      >
         <Icon name={icons.plus}/>"Add a cycle"
       </button>
     }
@@ -49,18 +55,18 @@ fn label_for(wood: Wood, place: Int) -> Text {
 }
 
 view ClutchEditor(index: Int, label: Str) {
-  clutch = game.plan.clutches.get(index) else return
-  spare = game.plan.spare_for(index)
+  clutch = draft.plan.clutches.get(index) else return
+  spare = draft.plan.spare_for(index)
 
   <div class="clutch">
     <TermPicker index={index} label={label}/>
     <EggFields index={index} label={label} eggs={clutch.eggs}/>
-    <Forecast clutch={clutch} siblings={game.plan.siblings(index)}/>
+    <Forecast clutch={clutch} siblings={draft.plan.siblings(index)}/>
     if spare > 0 {
       <button
         class="small"
         aria-label="Add spare eggs to {label}"
-        on.click={game.add_spare_eggs(index)}
+        on.click={draft.revise(it => it.add_spare_eggs(index))}
       >
         "Add spare eggs ({spare.with_commas()})"
       </button>
@@ -73,26 +79,42 @@ view EggFields(index: Int, label: Str, eggs: Int) {
     <Slider
       label="Share of the eggs for {label}"
       amount={eggs}
-      most={game.plan.most_eggs(index)}
-      on.slide={game.set_eggs(index, value)}
+      most={draft.plan.most_eggs(index)}
+      on.slide={draft.revise(it => it.set_eggs(index, value))}
     />
     // A field's own `on.input` would rewrite its text at each key, so this hears it from outside.
-    <span on.input={game.type_eggs(index, number_typed(event))}>
+    <span on.input={typing.follow(index, number_typed(event))}>
       <input
         id="eggs-{index}"
         inputmode="numeric"
         aria-label="Eggs in {label}"
-        value={Numeral(game.eggs_for_field(index))}
-        on.change={game.enter_eggs(index, value.number)}
+        value={Numeral(eggs_to_show(index))}
+        on.change={enter(index, value.number)}
       />
     </span>
     "eggs"
     if plans.is_extra(index) {
-      <button class="icon ghost small" aria-label="Remove {label}" on.click={game.merge(index)}>
+      <button
+        class="icon ghost small"
+        aria-label="Remove {label}"
+        on.click={draft.revise(it => it.merge(index))}
+      >
         <Icon name={icons.x}/>
       </button>
     }
   </div>
+}
+
+// This stays as it was while its field is typed in, since a new value would replace the text.
+fn eggs_to_show(index: Int) -> Int {
+  plan = if typing.is_in(index) { draft.before_typing } else { draft.plan }
+  plan.clutches[index].eggs
+}
+
+// A click on a slider moves it before the field is left. That has entered the number already, and
+// entering it again would undo the click.
+fn enter(index: Int, eggs: Int) {
+  if typing.is_under_way() { draft.revise(it => it.set_eggs(index, eggs)) }
 }
 
 fn number_typed(event: TextEvent) -> Int? {
