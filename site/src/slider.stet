@@ -9,7 +9,9 @@ const tap_reach = 16.0
 // An undecided finger's `value` is what the slider will be set to, unless that finger scrolls.
 type Finger = lifted | undecided(value: Int?) | sliding | scrolling
 
-pub view Slider(label: Str, amount: Int, most: Int, on.slide: Int) {
+// `on.finger_start` comes once a finger has turned out to be working the slider, before its first
+// `on.slide`.
+pub view Slider(label: Str, amount: Int, most: Int, on.finger_start, on.slide: Int) {
   var finger = Finger.lifted
   var start = (0.0, 0.0)
 
@@ -29,7 +31,7 @@ pub view Slider(label: Str, amount: Int, most: Int, on.slide: Int) {
   fn start_sliding() {
     :undecided(held) = @finger else return
     @finger = :sliding
-    drop_focus()
+    on.finger_start()
     if held is some(wanted) { on.slide(wanted) }
   }
 
@@ -54,26 +56,4 @@ pub view Slider(label: Str, amount: Int, most: Int, on.slide: Int) {
     on.touchend={@finger = :lifted}
     on.touchcancel={@finger = :lifted}
   />
-}
-
-// A finger on a slider leaves the focus where it was, so a field would keep whatever was typed.
-action drop_focus() {
-  restart if running
-
-  focused = document.active_element?.as<HTMLElement>() else return
-  if focused.as<HTMLInputElement>() is some(field) and field.type == "text" { await enter(field) }
-  focused.blur()
-}
-
-// Does what Enter would. A field gives up text that it can't read only if it hears of the change
-// before it loses the focus, and from a `blur` alone it would hear too late.
-fn enter(field: HTMLInputElement) {
-  // The slide may give this field a new number, which replaces its text and clears its notice. So
-  // that's drawn first, and then the text is put back to be judged.
-  typed = field.value
-  await next_draw()
-  field.value = typed
-
-  Window.report_change(field.id)
-  await Window.wait_for(["change"])
 }

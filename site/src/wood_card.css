@@ -11,8 +11,6 @@ header .behind { color: var(--loss) }
 .clutch + .clutch { padding-top: 0.5rem; border-top: 1px dashed var(--border) }
 
 .eggs { display: flex; gap: 0.45rem; align-items: center; font-size: 0.8rem; color: var(--muted-foreground) }
-.eggs > span { display: contents }
-.eggs [inputmode] { width: 6rem; flex: none; text-align: right; color: var(--foreground) }
 
 .forecast { min-height: 2lh; margin: 0; font-size: 0.85rem; color: var(--muted-foreground) }
 .forecast b { color: var(--cicada) }

@@ -1,16 +1,14 @@
 // The controls for one wood's share of a generation.
-import browser
 import icons { Icon }
 import ./draft
 import ./dynasty { Clutch }
+import ./egg_field { EggField }
 import ./forecast
 import ./game
 import ./linking
-import ./numerals { Numeral }
 import ./plans
 import ./slider { Slider }
 import ./term_picker { TermPicker }
-import ./typing
 import ./woods { Wood }
 
 pub view WoodCard(wood: Wood) {
@@ -60,7 +58,7 @@ view ClutchEditor(index: Int, label: Str) {
 
   <div class="clutch">
     <TermPicker index={index} label={label}/>
-    <EggFields index={index} label={label} eggs={clutch.eggs}/>
+    <EggControls index={index} label={label} eggs={clutch.eggs}/>
     <Forecast clutch={clutch} siblings={draft.plan.siblings(index)}/>
     if spare > 0 {
       <button
@@ -74,24 +72,16 @@ view ClutchEditor(index: Int, label: Str) {
   </div>
 }
 
-view EggFields(index: Int, label: Str, eggs: Int) {
+view EggControls(index: Int, label: Str, eggs: Int) {
   <div class="eggs">
     <Slider
       label="Share of the eggs for {label}"
       amount={eggs}
       most={draft.plan.most_eggs(index)}
+      on.finger_start={egg_field.leave()}
       on.slide={draft.revise(it => it.set_eggs(index, value))}
     />
-    // A field's own `on.input` would rewrite its text at each key, so this hears it from outside.
-    <span on.input={typing.follow(index, number_typed(event))}>
-      <input
-        id="eggs-{index}"
-        inputmode="numeric"
-        aria-label="Eggs in {label}"
-        value={Numeral(eggs_to_show(index))}
-        on.change={enter(index, value.number)}
-      />
-    </span>
+    <EggField index={index} label="Eggs in {label}"/>
     "eggs"
     if plans.is_extra(index) {
       <button
@@ -103,23 +93,6 @@ view EggFields(index: Int, label: Str, eggs: Int) {
       </button>
     }
   </div>
-}
-
-// This stays as it was while its field is typed in, since a new value would replace the text.
-fn eggs_to_show(index: Int) -> Int {
-  plan = if typing.is_in(index) { draft.before_typing } else { draft.plan }
-  plan.clutches[index].eggs
-}
-
-// A click on a slider moves it before the field is left. That has entered the number already, and
-// entering it again would undo the click.
-fn enter(index: Int, eggs: Int) {
-  if typing.is_under_way() { draft.revise(it => it.set_eggs(index, eggs)) }
-}
-
-fn number_typed(event: TextEvent) -> Int? {
-  field = try browser.event_of(event.handle)?.target?.as<HTMLInputElement>()
-  Numeral.read(field.value)?.number
 }
 
 view Forecast(clutch: Clutch, siblings: List<Clutch>) {

@@ -1,0 +1,2 @@
+span { display: contents }
+input { width: 6rem; flex: none; text-align: right; color: var(--foreground) }
