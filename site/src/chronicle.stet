@@ -1,7 +1,5 @@
 // The centuries as a waveform: flat where the woods were silent, and swelling at each summer.
-import browser
 import icons { Icon }
-import worker
 import ./board
 import ./broods { first_year, last_year }
 import ./commissions { Commission }
@@ -10,7 +8,6 @@ import ./playback
 import ./score
 import ./standings { Standing }
 import ./summers { Summer }
-import ./wav
 
 // The drawing has one unit for each year, and this many to spare at each end.
 const margin = 3
@@ -75,23 +72,4 @@ fn burst(year: Int, count: Int) -> Text {
   size = score.magnitude(F64(count))
   reach = (8.0 * size + 17.0 * size.powi(3)).to_fixed(1)
   "M{year - 3} 0Q{year} 0 {year} -{reach}Q{year} 0 {year + 3} 0Q{year} 0 {year} {reach}Q{year} 0 {year - 3} 0"
-}
-
-pub view SaveButton() {
-  <button
-    disabled={save_chorus.running or game.dynasty.year == first_year}
-    aria-busy={save_chorus.running}
-    on.click={save_chorus()}
-  >
-    <Icon name={icons.download}/>"Save the chorus"
-  </button>
-}
-
-action save_chorus() {
-  skip if running
-
-  dynasty = game.dynasty
-  bytes = await worker.run(() => wav.chorus(dynasty)) else wav.chorus(dynasty)
-  name = "cicadas-{first_year}-{dynasty.year}.wav"
-  Files.download(File([Uint8Array(bytes)], name, type: "audio/wav"))
 }

@@ -1,8 +1,8 @@
 // The account of every brood that has emerged.
 import fields
 import extra/data_table { column }
-import ./chronicle
 import ./playback
+import ./save_chorus { SaveChorusButton }
 import ./summers { Summer, Swarm }
 
 pub data Entry {
@@ -60,7 +60,7 @@ pub view Ledger() {
   live table = data_table.table(@rows, row => row.id, @columns, default_sort: "-year")
 
   <section class="ledger">
-    <header><h2>"Ledger"</h2><chronicle.SaveButton/></header>
+    <header><h2>"Ledger"</h2><SaveChorusButton/></header>
     <data_table.Table table={@table} label="Ledger" empty="No brood has emerged yet.">
       view cell(row, field) { {cell_text(row, field) else @table.cell_text(row, field)} }
     </data_table.Table>

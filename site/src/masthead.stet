@@ -2,9 +2,9 @@
 import icons { Icon }
 import ./broods { last_year }
 import ./help { HelpButton }
+import ./new_game
 import ./playback
 import ./summers
-import ./verdict
 
 pub view Masthead() {
   <header>
@@ -24,7 +24,7 @@ pub view Masthead() {
         <Icon name={if playback.has_sound { icons.volume_2 } else { icons.volume_x }}/>"Sound"
       </button>
       <HelpButton/>
-      <button class="ghost" on.click={verdict.new_game()}>
+      <button class="ghost" on.click={new_game.with_other_birds()}>
         <Icon name={icons.sprout}/>"New game"
       </button>
     </div>

@@ -1,10 +1,9 @@
-// How the game went, which is shown once it's won or over, and how to begin another.
-import widgets/dialog
+// How the game went, which is shown once it's won or over.
 import ./broods { first_year, last_year }
 import ./controls
 import ./endings
 import ./game
-import ./journal { alignments, first_peak_year }
+import ./new_game
 import ./playback
 import ./summers
 
@@ -45,7 +44,7 @@ pub view Verdict() {
       <button class="primary" on.click={playback.listen_from_start()}>
         "Hear the whole dynasty"
       </button>
-      <button on.click={start_over(game.choices.peak_year)}>"Try the same woods again"</button>
+      <button on.click={new_game.with_same_birds()}>"Try the same woods again"</button>
       <controls.TakeBackButton/>
     </div>
   </section>
@@ -54,27 +53,4 @@ pub view Verdict() {
 view FellShort(heading: Str) {
   <h2>{heading}</h2>
   <p>"To grow, take each bigger wood in a year when its birds are few."</p>
-}
-
-// The birds' rhythms always start somewhere else than they did in this game.
-pub fn new_game() {
-  shift = game.choices.peak_year + Random.below(alignments - 1) + 1 - first_peak_year
-  start_over(u16(first_peak_year + shift.floor_mod(alignments)))
-}
-
-action start_over(peak_year: u16) {
-  skip if running
-
-  if not game.choices.generations.is_empty() {
-    is_sure = await dialog.confirm(
-      "Start again in {first_year}?",
-      detail: "This dynasty and its chorus will be lost.",
-      accept: "Start again",
-      is_destructive: true,
-    )
-    if not is_sure { return }
-  }
-
-  playback.skip()
-  game.start_over(peak_year)
 }
