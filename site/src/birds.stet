@@ -1,6 +1,5 @@
 // How hungry a wood's birds are. That follows their own rhythm, and what they were fed lately.
-import ./broods { Emergence }
-import ./feast { Count }
+import ./broods { Count, Emergence }
 import ./woods { Wood }
 
 const peak_percent = 160

@@ -3,8 +3,7 @@
 // Broods that emerge together interbreed, which blurs their timing. Those who mate across broods
 // bury their own eggs, on terms that straddle their parents'. So the blur never moves a brood whose
 // term the player chose.
-import ./broods { Brood, Emergence, Year, eggs_from, longest_term }
-import ./feast { Count }
+import ./broods { Brood, Count, Emergence, Year, eggs_from, longest_term }
 
 // How many of a brood's `own` survivors mate with one of the `others`. They meet at random, and
 // take half of the strangers that they meet.

@@ -1,5 +1,4 @@
 // A brood's life, from the clutch of eggs that it starts as to its one summer above ground.
-import ./feast { Count }
 
 // The great 13-year and 17-year broods met in 1803, and not again until 2024.
 pub const first_year = 1803
@@ -7,6 +6,9 @@ pub const last_year = 2024
 pub const longest_term = 17
 
 pub type Year = Int where first_year <= it <= last_year
+
+// A number of cicadas, or of their eggs.
+pub type Count = Int where it >= 0
 
 // How many years a brood spends underground.
 pub type Term = Int where 1 <= it <= longest_term

@@ -1,9 +1,9 @@
 // The part of a dynasty that lives in one wood, and how a year passes there.
 import ./birds { Appetite, Flock }
 import ./breeding
-import ./broods { Brood, Emergence, Term, Year, first_year, last_year }
+import ./broods { Brood, Count, Emergence, Term, Year, first_year, last_year }
 import ./commissions { Commission, is_met, room_after, tally }
-import ./feast { Count }
+import ./feast
 
 pub type Colony {
   pub readonly flock: Flock,
@@ -121,12 +121,12 @@ pub fn Colony.next_year(self) -> Colony {
 }
 
 // How many will count for a commission of this wood's, if nothing more is buried here.
-pub fn Colony.foresee(self, commission: Commission) -> Count {
-  claim @outlook(commission) == some(result)
+pub fn Colony.eventual_count(self, commission: Commission) -> Count {
+  claim @eventual_tally(commission) == some(result)
 
   var later = self
   while later.year < commission.year {
-    invariant later.outlook(commission) == @outlook(commission)
+    invariant later.eventual_tally(commission) == @eventual_tally(commission)
 
     later = later.next_year()
   }
@@ -134,16 +134,18 @@ pub fn Colony.foresee(self, commission: Commission) -> Count {
   commission.count_in(later.history)
 }
 
-// The tally that the years lead to. It's none only if one of them never comes to an end.
-pub spec fn Colony.outlook(self, commission: Commission) -> Int? {
+// What `eventual_count` works out, as proofs speak of it. It's none only if one of the years never
+// comes to an end.
+pub spec fn Colony.eventual_tally(self, commission: Commission) -> Int? {
   decreases last_year - @year
 
   if @year >= commission.year { return tally(commission, @history) }
-  (try @following()).outlook(commission)
+  (try @next_year_for_proofs()).eventual_tally(commission)
 }
 
-// To a proof, this is also none if the call doesn't return.
-pub fn Colony.following(self) -> Colony? {
+// The game never calls this. A recursive spec can't take it that `next_year` returns, so it goes
+// through this optional, which to a proof is also none if the call doesn't return.
+fn Colony.next_year_for_proofs(self) -> Colony? {
   if @year < last_year { @next_year() } else { none }
 }
 
@@ -151,9 +153,11 @@ pub fn Colony.following(self) -> Colony? {
 pub proof fn needs_nymphs(colony: Colony, commission: Commission) {
   require colony.year < commission.year
   decreases last_year - colony.year
-  claim if colony.outlook(commission) is some(count) and count > 0 { has_own_nymph(colony.buried) }
+  claim if colony.eventual_tally(commission) is some(count) and count > 0 {
+    has_own_nymph(colony.buried)
+  }
 
-  if colony.following() is some(next) {
+  if colony.next_year_for_proofs() is some(next) {
     if next.year < commission.year { needs_nymphs(next, commission) }
     spec emerged = next.history[colony.history.size..]
     prove tally(commission, colony.history) == 0

@@ -1,6 +1,5 @@
 // The ten commissions that every game has. Each wants so many survivors, in one wood and year.
-import ./broods { Emergence, Term, Year, longest_term }
-import ./feast { Count }
+import ./broods { Count, Emergence, Term, Year, longest_term }
 import ./woods { Wood }
 
 // A brood counts only if the player buried it for at least this many years.

@@ -1,9 +1,8 @@
 // A whole game: a colony in each wood, and the eggs that are waiting to be invested.
 import ./birds { Flock }
-import ./broods { Brood, Term, Year, first_year, last_year }
+import ./broods { Brood, Count, Term, Year, first_year, last_year }
 import ./colony { Colony }
 import ./commissions { Commission }
-import ./feast { Count }
 import ./woods { Wood }
 
 pub const first_eggs = 400
@@ -45,8 +44,8 @@ pub fn Dynasty.is_over(self) -> Bool {
 }
 
 // How many will count for a commission, if nothing more is buried in its wood.
-pub spec fn Dynasty.outlook(self, commission: Commission) -> Int? {
-  @colonies[Int(commission.wood)].outlook(commission)
+pub spec fn Dynasty.eventual_tally(self, commission: Commission) -> Int? {
+  @colonies[Int(commission.wood)].eventual_tally(commission)
 }
 
 pub spec fn Dynasty.flocks(self) -> [Flock] { @colonies.map(it => it.flock) }
@@ -94,7 +93,9 @@ pub fn Dynasty.pass_year(edit self) {
     @has_raised(clutch, laid) == old @has_raised(clutch, laid)
   }
 
-  claim every commission: Commission { @outlook(commission) == (old self).outlook(commission) }
+  claim every commission: Commission {
+    @eventual_tally(commission) == (old self).eventual_tally(commission)
+  }
 
   // The player gets this summer's eggs from every wood, and no others.
   claim @eggs == @colonies.sum(it => it.eggs_laid(@year))
@@ -102,7 +103,7 @@ pub fn Dynasty.pass_year(edit self) {
   year = @year + 1
   colonies = @colonies.map(it => it.next_year())
   prove every commission: Commission {
-    colonies[Int(commission.wood)].outlook(commission) == @outlook(commission)
+    colonies[Int(commission.wood)].eventual_tally(commission) == @eventual_tally(commission)
   } by {
     prove colonies[Int(commission.wood)] == @colonies[Int(commission.wood)].next_year()
     cases @year < commission.year

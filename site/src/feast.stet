@@ -1,7 +1,5 @@
 // What the birds eat in one wood in one summer.
-
-// A number of cicadas, or of their eggs.
-pub type Count = Int where it >= 0
+import ./broods { Count }
 
 // Returns how many of each brood are eaten, given the broods' sizes.
 pub fn eaten_from(sizes: [Count], appetite: Count) -> List<Count> {

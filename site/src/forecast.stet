@@ -1,22 +1,24 @@
 // What lies ahead for a clutch. Forecasts run the real rules on a copy of the colony, so they hold
-// until a later generation buries something more in the same wood.
+// until a later generation buries something more in the same wood. A commission's forecast is in
+// standings.stet.
 import ./birds { Appetite }
 import ./breeding
-import ./broods { Term, last_year, longest_term }
+import ./broods { Count, Term, last_year, longest_term }
 import ./colony { Colony }
 import ./dynasty { Clutch, Dynasty }
-import ./feast { Count }
+import ./feast
 import ./plans { Plan }
 
-// A year that a clutch could emerge in. `company` is how many others would come up in its wood.
-pub data Prospect { key term: Term, year: Int, appetite: Appetite, company: Count }
+// What a clutch would meet after this term. `company` is how many others would come up in its wood.
+pub data TermForecast { key term: Term, year: Int, appetite: Appetite, company: Count }
 
 // How many of the company the birds would eat, if this many came up with them.
-pub fn Prospect.company_eaten(self, eggs: Count) -> Count {
+pub fn TermForecast.company_eaten(self, eggs: Count) -> Count {
   feast.eaten_from([@company, eggs], @appetite.total())[0]
 }
 
-pub data Outcome { eaten: Count, survivors: Count, interbred: Count, eggs: Count }
+// What would become of a clutch, on the term that it has.
+pub data ClutchForecast { eaten: Count, survivors: Count, interbred: Count, eggs: Count }
 
 fn future(colony: Colony, clutches: [Clutch]) -> Colony {
   var later = colony
@@ -29,12 +31,12 @@ fn future(colony: Colony, clutches: [Clutch]) -> Colony {
   later
 }
 
-pub fn prospects(colony: Colony, siblings: [Clutch]) -> List<Prospect> {
+pub fn for_each_term(colony: Colony, siblings: [Clutch]) -> List<TermForecast> {
   later = future(colony, siblings)
   List.filled_by(later.year - colony.year, index => {
     year = colony.year + index + 1
     company = later.summer(year).sum(it => it.brood.size)
-    Prospect { term: index + 1, year, appetite: later.appetite(year), company }
+    TermForecast { term: index + 1, year, appetite: later.appetite(year), company }
   })
 }
 
@@ -43,10 +45,10 @@ pub fn appetite(colony: Colony, siblings: [Clutch], year: Int) -> Count {
 }
 
 // Returns none for a clutch that has no eggs.
-pub fn outcome(colony: Colony, clutch: Clutch, siblings: [Clutch]) -> Outcome? {
+pub fn for_clutch(colony: Colony, clutch: Clutch, siblings: [Clutch]) -> ClutchForecast? {
   summer = future(colony, [clutch] + siblings).summer(colony.year + clutch.term)
   own = try summer.first_where(it => it.brood.laid == colony.year and not it.brood.is_hybrid)
-  Outcome {
+  ClutchForecast {
     eaten: own.eaten,
     survivors: own.survivors,
     interbred: breeding.interbred(own, summer),
@@ -58,7 +60,7 @@ pub fn outcome(colony: Colony, clutch: Clutch, siblings: [Clutch]) -> Outcome? {
 pub fn payout(dynasty: Dynasty, plan: Plan) -> Count {
   var eggs: Count = 0
   for index, clutch in plan.clutches {
-    fate = outcome(dynasty.colony(clutch.wood), clutch, plan.siblings(index)) else continue
+    fate = for_clutch(dynasty.colony(clutch.wood), clutch, plan.siblings(index)) else continue
     eggs += fate.eggs
   }
 

@@ -50,7 +50,7 @@ pub fn Journal.replay(self, until: Int = last_year) -> Dynasty {
       }
 
       if is_left_alone {
-        result.outlook(commission) == bury_all(earlier, plan).outlook(commission)
+        result.eventual_tally(commission) == bury_all(earlier, plan).eventual_tally(commission)
       }
     }
   }
@@ -68,7 +68,7 @@ pub fn Journal.replay(self, until: Int = last_year) -> Dynasty {
         }
 
         if is_left_alone {
-          dynasty.outlook(commission) == bury_all(earlier, plan).outlook(commission)
+          dynasty.eventual_tally(commission) == bury_all(earlier, plan).eventual_tally(commission)
         }
       }
     }
@@ -103,12 +103,12 @@ fn play_generation(take dynasty: Dynasty, clutches: [Clutch], until: Int) -> Dyn
 
   // Once these are buried, waiting doesn't change what will count for a commission.
   claim every commission: Commission {
-    result.outlook(commission) == bury_all(earlier, clutches).outlook(commission)
+    result.eventual_tally(commission) == bury_all(earlier, clutches).eventual_tally(commission)
   }
 
   claim every commission: Commission {
     if spares(commission.wood, clutches) {
-      result.outlook(commission) == earlier.outlook(commission)
+      result.eventual_tally(commission) == earlier.eventual_tally(commission)
     }
   }
 
@@ -209,7 +209,7 @@ fn wait_for_eggs(edit dynasty: Dynasty, until: Int) {
   }
 
   claim every commission: Commission {
-    dynasty.outlook(commission) == (old dynasty).outlook(commission)
+    dynasty.eventual_tally(commission) == (old dynasty).eventual_tally(commission)
   }
 
   // It never passes over a summer whose eggs the player could have invested.
@@ -218,7 +218,7 @@ fn wait_for_eggs(edit dynasty: Dynasty, until: Int) {
   while dynasty.year < until and not dynasty.is_over() {
     invariant dynasty.year == old dynasty.year or dynasty.eggs == 0
     invariant every commission: Commission {
-      dynasty.outlook(commission) == (old dynasty).outlook(commission)
+      dynasty.eventual_tally(commission) == (old dynasty).eventual_tally(commission)
     }
 
     dynasty.pass_year()

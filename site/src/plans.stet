@@ -1,7 +1,6 @@
 // A draft of how to divide one generation's eggs.
-import ./broods { Term, last_year, longest_term }
+import ./broods { Count, Term, last_year, longest_term }
 import ./dynasty { Clutch, Dynasty }
-import ./feast { Count }
 import ./journal { can_bury_all, eggs_for, room_in }
 import ./summers
 import ./woods { Wood }

@@ -63,7 +63,7 @@ fn expect_forecasts_come_true(before: Dynasty, plan: Plan, buried: Dynasty) {
   while later.year < min(before.year + longest_term, last_year) { later.pass_year() }
   for index, clutch in plan.clutches {
     if clutch.eggs == 0 { continue }
-    foretold = forecast.outcome(before.colony(clutch.wood), clutch, plan.siblings(index))
+    foretold = forecast.for_clutch(before.colony(clutch.wood), clutch, plan.siblings(index))
     brood = broods.Brood { laid: before.year, term: clutch.term, size: clutch.eggs }
     real = later.colony(clutch.wood).history.filter(it => it.brood == brood)
     expect real.size == 1 and foretold?.survivors == real[0].survivors

@@ -102,8 +102,8 @@ fn play_year(year: Int) {
 
 // A silent year would pass too soon for a commission's result to be read.
 fn time_on_show(shown_summer: Summer) -> Duration {
-  call_seconds = if closing.call_for(shown_summer) is none { 0.0 } else { score.closing_seconds }
-  seconds = score.seconds(shown_summer) + call_seconds
+  has_call = closing.call_for(shown_summer) is not none
+  seconds = score.seconds(shown_summer) + if has_call { score.closing_seconds } else { 0.0 }
   sung = Duration.from_ms((1000.0 * seconds).round().to_int_clamped(0))
   if Commission.all.any(it => it.year == shown_summer.year) { max(sung, 2s) } else { sung }
 }

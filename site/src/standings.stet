@@ -1,8 +1,8 @@
 // How each commission stands: its result if it has had its year, and otherwise its forecast.
+import ./broods { Count }
 import ./colony { needs_nymphs }
 import ./commissions { Commission, tally }
 import ./dynasty { Clutch, Dynasty }
-import ./feast { Count }
 import ./journal { bury_all }
 
 pub table Status | title: Str {
@@ -30,10 +30,10 @@ pub fn standing(dynasty: Dynasty, planned: [Clutch], commission: Commission) -> 
   }
 
   // What's foreseen once the plan is buried is what a replay comes to, as journal.stet proves.
-  spec outlook = bury_all(dynasty, planned).outlook(commission)
+  spec eventual = bury_all(dynasty, planned).eventual_tally(commission)
   spec is_near = not is_past and not dynasty.is_over() and commission.year <= dynasty.year + 17
-  claim (result.status == :on_course) == (is_near and is_enough(outlook, commission))
-  claim if is_near { result.count is some(count) and outlook == some(count) }
+  claim (result.status == :on_course) == (is_near and is_enough(eventual, commission))
+  claim if is_near { result.count is some(count) and eventual == some(count) }
 
   colony = dynasty.colony(commission.wood)
   if commission.year <= dynasty.year {
@@ -47,7 +47,7 @@ pub fn standing(dynasty: Dynasty, planned: [Clutch], commission: Commission) -> 
   }
 
   sown = bury_all(dynasty, planned)
-  count = sown.colony(commission.wood).foresee(commission)
+  count = sown.colony(commission.wood).eventual_count(commission)
   Standing {
     commission,
     status: if count >= commission.wanted { :on_course } else { :open },
@@ -64,7 +64,7 @@ pub fn spoiled_by(planned: [Clutch], dynasty: Dynasty) -> List<Commission> {
   claim every commission: Commission {
     result.has(commission)
       == (standing(dynasty, [], commission).status == :on_course
-        and not is_enough(bury_all(dynasty, planned).outlook(commission), commission))
+        and not is_enough(bury_all(dynasty, planned).eventual_tally(commission), commission))
   }
 
   Commission.all.filter(it => {
@@ -75,7 +75,7 @@ pub fn spoiled_by(planned: [Clutch], dynasty: Dynasty) -> List<Commission> {
 
 // While enough are foreseen, a commission is never missed, even by the game's ending early.
 pub proof fn is_met_as_foreseen(dynasty: Dynasty, commission: Commission) {
-  require is_enough(dynasty.outlook(commission), commission)
+  require is_enough(dynasty.eventual_tally(commission), commission)
   claim if dynasty.year >= commission.year or dynasty.is_over() {
     standing(dynasty, [], commission).status == :met
   }
@@ -85,6 +85,6 @@ pub proof fn is_met_as_foreseen(dynasty: Dynasty, commission: Commission) {
   }
 }
 
-spec fn is_enough(outlook: Int?, commission: Commission) -> Bool {
-  outlook is some(count) and count >= commission.wanted
+spec fn is_enough(eventual: Int?, commission: Commission) -> Bool {
+  eventual is some(count) and count >= commission.wanted
 }

@@ -1,8 +1,7 @@
 // A dynasty's history, read across all of its woods.
 import ./breeding
-import ./broods { Emergence }
+import ./broods { Count, Emergence }
 import ./dynasty { Dynasty }
-import ./feast { Count }
 import ./woods { Wood }
 
 // The game is won by a summer that this many survive.

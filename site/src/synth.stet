@@ -102,12 +102,12 @@ fn pan_near(wood: Wood, offset: F64) -> F64 {
 fn jitter(edit rng: Rng, most: F64) -> F64 { most * (2.0 * rng.float() - 1.0) }
 
 // A cicada clicks its tymbals `hertz` times a second, and each click rings its hollow body at a
-// higher `harmonic`. It calls again and again, and each call droops at the end.
+// higher `harmonic`. It sings one phrase again and again, and each droops at the end.
 type Singer {
   hertz: F64,
   harmonic: F64,
   rasp_hertz: F64,
-  call_seconds: F64,
+  phrase_seconds: F64,
   head_start: F64,
   pan: F64,
   phase: F64,
@@ -122,7 +122,7 @@ fn Singer.new(swarm: Swarm, edit rng: Rng) -> Singer {
     hertz,
     harmonic: ((1500.0 + jitter(edit rng, 350.0)) / hertz).ceil(),
     rasp_hertz: 62.0 + jitter(edit rng, 14.0),
-    call_seconds: (0.2 + 0.08 * F64(brood.term)) * (1.0 + jitter(edit rng, 0.2)),
+    phrase_seconds: (0.2 + 0.08 * F64(brood.term)) * (1.0 + jitter(edit rng, 0.2)),
     head_start: rng.float(),
     pan: pan_near(swarm.wood, jitter(edit rng, 0.2)),
     phase: rng.float(),
@@ -131,9 +131,9 @@ fn Singer.new(swarm: Swarm, edit rng: Rng) -> Singer {
 
 fn Singer.sing(edit self, edit recording: Recording, start: Int, loudness: F64) {
   time = F64(start) * sample_seconds
-  call = (time / @call_seconds + @head_start).floor_mod(1.0)
-  level = loudness * @rasp(start) * ease(0.0, 0.15, call) * ease(0.95, 0.78, call)
-  @buzz(edit recording, start, level, 1.0 - 0.25 * ease(0.72, 0.98, call))
+  phrase = (time / @phrase_seconds + @head_start).floor_mod(1.0)
+  level = loudness * @rasp(start) * ease(0.0, 0.15, phrase) * ease(0.95, 0.78, phrase)
+  @buzz(edit recording, start, level, 1.0 - 0.25 * ease(0.72, 0.98, phrase))
 }
 
 fn Singer.rasp(self, start: Int) -> F64 {

@@ -1,6 +1,6 @@
 import codec
 import sha256
-import ./feast { Count }
+import ./broods { Count }
 import ./support/emerging { summer_with, swarm }
 import ./support/games { hybrid_game, perfect_game, summer_in }
 import ./support/listening { call_heard, last_notes, longest_call }

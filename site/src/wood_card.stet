@@ -101,7 +101,7 @@ view Forecast(clutch: Clutch, siblings: List<Clutch>) {
   colony = game.dynasty.colony(clutch.wood)
 
   <p class="forecast">
-    match forecast.outcome(colony, clutch, siblings) {
+    match forecast.for_clutch(colony, clutch, siblings) {
       none => {
         appetite = forecast.appetite(colony, siblings, year).with_commas()
         "No eggs here. {clutch.wood.birds} would eat the first {appetite} to emerge in {year}."

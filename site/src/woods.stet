@@ -1,5 +1,5 @@
 // The four woods. Each has more room than the one before, and hungrier birds.
-import ./feast { Count }
+import ./broods { Count }
 
 // `starting_room` is how many nymphs the roots can feed at once, until a commission adds trees. The
 // birds eat `usual_appetite` cicadas in an average summer, and peak once every `period` years.

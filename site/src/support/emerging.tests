@@ -1,6 +1,5 @@
 // Broods above ground, for tests that need a summer but no game to lead up to it.
-import ../broods { Brood, Term, Year }
-import ../feast { Count }
+import ../broods { Brood, Count, Term, Year }
 import ../summers { Summer, Swarm }
 import ../woods { Wood }
 
