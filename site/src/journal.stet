@@ -2,8 +2,10 @@
 // the rules, so no saved text can bring in a state that the rules wouldn't reach.
 import json { Json }
 import ./broods { Year, first_year, last_year }
+import ./burial { bury_all, can_bury_all, has_buried_all, spares }
 import ./commissions { Commission }
 import ./dynasty { Clutch, Dynasty }
+import ./generation { play_generation }
 import ./woods { Wood }
 
 // The birds' four rhythms line up once in this many years, so there are as many different games.
@@ -86,142 +88,4 @@ pub fn Journal.replay(self, until: Int = last_year) -> Dynasty {
   }
 
   dynasty
-}
-
-fn play_generation(take dynasty: Dynasty, clutches: [Clutch], until: Int) -> Dynasty {
-  spec earlier = old dynasty
-  claim result.year > earlier.year or result.is_over() or result.year >= until
-  claim result.eggs > 0 or result.is_over() or result.year >= until
-  claim result.flocks() == earlier.flocks() and adds_only(earlier, clutches, result)
-  claim if can_bury_all(earlier, clutches) { has_buried_all(result, clutches, earlier.year) }
-
-  // It stops at the first summer that has eggs.
-  claim before Dynasty.pass_year(passing) { passing.year == earlier.year or passing.eggs == 0 }
-
-  // Each clutch is tried just once, so none becomes two broods.
-  claim before Dynasty.bury(_, clutch) { clutch == clutches[Dynasty.bury.calls.size] }
-
-  // Once these are buried, waiting doesn't change what will count for a commission.
-  claim every commission: Commission {
-    result.eventual_tally(commission) == bury_all(earlier, clutches).eventual_tally(commission)
-  }
-
-  claim every commission: Commission {
-    if spares(commission.wood, clutches) {
-      result.eventual_tally(commission) == earlier.eventual_tally(commission)
-    }
-  }
-
-  var later = bury_all(dynasty, clutches)
-  wait_for_eggs(edit later, until)
-  later
-}
-
-// Forecasts of commissions use this too, so they bury a plan just as a replay will.
-pub fn bury_all(take dynasty: Dynasty, clutches: [Clutch]) -> Dynasty {
-  spec earlier = old dynasty
-  claim result.year == earlier.year and adds_only(earlier, clutches, result)
-  claim result.flocks() == earlier.flocks()
-  claim if can_bury_all(earlier, clutches) { has_buried_all(result, clutches, earlier.year) }
-  claim before Dynasty.bury(_, clutch) { clutch == clutches[Dynasty.bury.calls.size] }
-  claim every wood: Wood {
-    if spares(wood, clutches) { result.colonies[Int(wood)] == earlier.colonies[Int(wood)] }
-  }
-
-  for at, clutch in clutches {
-    invariant Dynasty.bury.calls.size == at
-    invariant dynasty.year == earlier.year and adds_only(earlier, clutches, dynasty)
-    invariant if can_bury_all(earlier, clutches) {
-      has_buried_all(dynasty, clutches[..at], earlier.year)
-        and can_bury_all(dynasty, clutches[at..])
-    }
-
-    invariant every wood: Wood {
-      if spares(wood, clutches) { dynasty.colonies[Int(wood)] == earlier.colonies[Int(wood)] }
-    }
-
-    proof first_fits(dynasty, clutches[at..])
-
-    // Only a journal that was edited by hand has a clutch that's refused.
-    _ = dynasty.bury(clutch)
-  }
-
-  dynasty
-}
-
-// None of these is for that wood.
-spec fn spares(wood: Wood, clutches: [Clutch]) -> Bool {
-  every clutch in clutches { clutch.wood != wood }
-}
-
-// The older broods are all kept, and any new one is one of these clutches, laid in that year.
-spec fn adds_only(earlier: Dynasty, clutches: [Clutch], later: Dynasty) -> Bool {
-  every clutch: Clutch, laid: Year {
-    if earlier.has_raised(clutch, laid) {
-      later.has_raised(clutch, laid)
-    } else {
-      not later.has_raised(clutch, laid) or (clutches.has(clutch) and laid == earlier.year)
-    }
-  }
-}
-
-spec fn has_buried_all(dynasty: Dynasty, clutches: [Clutch], laid: Year) -> Bool {
-  every clutch in clutches { dynasty.has_raised(clutch, laid) }
-}
-
-// There are eggs, room and years enough for all of these.
-pub spec fn can_bury_all(dynasty: Dynasty, clutches: [Clutch]) -> Bool {
-  opaque
-  clutches.sum(it => it.eggs) <= dynasty.eggs
-    and every clutch in clutches { clutch.eggs > 0 and dynasty.year + clutch.term <= last_year }
-    and every wood: Wood { eggs_for(wood, clutches) <= room_in(dynasty, wood) }
-}
-
-// The first clutch fits, and leaves enough for the others.
-proof fn first_fits(dynasty: Dynasty, clutches: [Clutch]) {
-  require not clutches.is_empty()
-
-  spec first = clutches[0]
-  claim if can_bury_all(dynasty, clutches) {
-    first.eggs + clutches[1..].sum(it => it.eggs) <= dynasty.eggs
-      and first.eggs + eggs_for(first.wood, clutches[1..]) <= room_in(dynasty, first.wood)
-      and every wood: Wood { 0 <= eggs_for(wood, clutches[1..]) <= room_in(dynasty, wood) }
-  }
-}
-
-pub spec fn eggs_for(wood: Wood, clutches: [Clutch]) -> Int {
-  clutches.sum(it => if it.wood == wood { it.eggs } else { 0 })
-}
-
-pub spec fn room_in(dynasty: Dynasty, wood: Wood) -> Int {
-  colony = dynasty.colonies[Int(wood)]
-  commissions.room_after(wood, colony.history) - colony.buried.sum(it => it.size)
-}
-
-fn wait_for_eggs(edit dynasty: Dynasty, until: Int) {
-  claim dynasty.flocks() == (old dynasty).flocks()
-  claim old dynasty.year <= dynasty.year <= max(until, old dynasty.year)
-  claim dynasty.is_over()
-    or dynasty.year >= until
-    or (dynasty.eggs > 0 and dynasty.year > old dynasty.year)
-  claim every clutch: Clutch, laid: Year {
-    dynasty.has_raised(clutch, laid) == (old dynasty).has_raised(clutch, laid)
-  }
-
-  claim every commission: Commission {
-    dynasty.eventual_tally(commission) == (old dynasty).eventual_tally(commission)
-  }
-
-  // It never passes over a summer whose eggs the player could have invested.
-  claim before Dynasty.pass_year(passing) { passing.year == old dynasty.year or passing.eggs == 0 }
-
-  while dynasty.year < until and not dynasty.is_over() {
-    invariant dynasty.year == old dynasty.year or dynasty.eggs == 0
-    invariant every commission: Commission {
-      dynasty.eventual_tally(commission) == (old dynasty).eventual_tally(commission)
-    }
-
-    dynasty.pass_year()
-    if dynasty.eggs > 0 { return }
-  }
 }

@@ -1,7 +1,7 @@
 // A draft of how to divide one generation's eggs.
 import ./broods { Count, Term, last_year, longest_term }
+import ./burial { can_bury_all, eggs_for, room_in }
 import ./dynasty { Clutch, Dynasty }
-import ./journal { can_bury_all, eggs_for, room_in }
 import ./summers
 import ./woods { Wood }
 

@@ -1,9 +1,9 @@
 // How each commission stands: its result if it has had its year, and otherwise its forecast.
 import ./broods { Count }
+import ./burial { bury_all }
 import ./colony { needs_nymphs }
 import ./commissions { Commission, tally }
 import ./dynasty { Clutch, Dynasty }
-import ./journal { bury_all }
 
 pub table Status | title: Str {
   met            | "Met"
