@@ -31,10 +31,9 @@ pub fn Journal.replay(self, until: Int = last_year) -> Dynasty {
 
   claim play_generation.calls.size == @generations.size or result.is_over() or result.year >= until
 
-  // A generation that fits is buried in full.
-  claim every play_generation(earlier, clutches, _) returned _ {
-    if can_bury_all(earlier, clutches) { has_buried_all(result, clutches, earlier.year) }
-  }
+  // A generation that fits is buried in full, and comes out as was foreseen.
+  claim has_each_that_fit(result)
+  claim bears_out_forecasts(result)
 
   // Apart from hybrids, there's no brood that the player didn't choose.
   claim never uses Dynasty.bury except [play_generation]
@@ -44,48 +43,48 @@ pub fn Journal.replay(self, until: Int = last_year) -> Dynasty {
     }
   }
 
-  // What's foreseen with a generation buried still holds, if no later one buries in that wood.
-  claim every play_generation(earlier, plan, _) returned _ {
-    every commission: Commission {
-      is_left_alone = every play_generation(later, more, _) returned _ {
-        later.year <= earlier.year or spares(commission.wood, more)
-      }
-
-      if is_left_alone {
-        result.eventual_tally(commission) == bury_all(earlier, plan).eventual_tally(commission)
-      }
-    }
-  }
-
   var dynasty = Dynasty(@peak_year)
   for clutches in @generations {
+    invariant has_each_that_fit(dynasty) and bears_out_forecasts(dynasty)
+    invariant is_past_each_played(dynasty) or dynasty.is_over() or dynasty.year >= until
+
     // These two spare the prover a long search.
     invariant dynasty.eggs > 0 or dynasty.is_over() or dynasty.year >= until
     invariant every flock in dynasty.flocks() { flock.peak_year == @peak_year }
-
-    invariant every play_generation(earlier, plan, _) returned _ {
-      every commission: Commission {
-        is_left_alone = every play_generation(later, more, _) returned _ {
-          later.year <= earlier.year or spares(commission.wood, more)
-        }
-
-        if is_left_alone {
-          dynasty.eventual_tally(commission) == bury_all(earlier, plan).eventual_tally(commission)
-        }
-      }
-    }
-
-    invariant every play_generation(earlier, _, _) returned _ {
-      earlier.year < dynasty.year or dynasty.is_over() or dynasty.year >= until
-    }
-
-    invariant every play_generation(earlier, played, _) returned _ {
-      if can_bury_all(earlier, played) { has_buried_all(dynasty, played, earlier.year) }
-    }
 
     if dynasty.year >= until or dynasty.is_over() { break }
     dynasty = play_generation(dynasty, clutches, until)
   }
 
   dynasty
+}
+
+// The rest is for the proof, and is about the generations that a replay has played so far.
+
+// Each one that fit was buried in full.
+spec fn has_each_that_fit(dynasty: Dynasty) -> Bool {
+  every play_generation(earlier, clutches, _) returned _ {
+    if can_bury_all(earlier, clutches) { has_buried_all(dynasty, clutches, earlier.year) }
+  }
+}
+
+// What was foreseen with each one buried still holds, if no later one buried in that wood.
+spec fn bears_out_forecasts(dynasty: Dynasty) -> Bool {
+  every play_generation(earlier, plan, _) returned _ {
+    every commission: Commission {
+      if is_left_alone(commission.wood, earlier.year) {
+        dynasty.eventual_tally(commission) == bury_all(earlier, plan).eventual_tally(commission)
+      }
+    }
+  }
+}
+
+spec fn is_left_alone(wood: Wood, since: Year) -> Bool {
+  every play_generation(later, clutches, _) returned _ {
+    later.year <= since or spares(wood, clutches)
+  }
+}
+
+spec fn is_past_each_played(dynasty: Dynasty) -> Bool {
+  every play_generation(earlier, _, _) returned _ { earlier.year < dynasty.year }
 }
