@@ -1,5 +1,4 @@
-// A press reaches the control that it seems to be on, and no tip or unseen part of a chart takes
-// it.
+// A press reaches what it seems to be on, and no tip or unseen part of a chart takes it.
 import test_tabs { BrowserTab, css, role, wait }
 import ./support/pointers { Pointer, open_busy_plan, press_once, scroll_to }
 import ./support/tabs { open_desk, slide_to, slider_of }
