@@ -1,8 +1,21 @@
 import test_tabs { css, open_tab, role, wait }
 import ./support/games { overlap_game }
-import ./support/tabs { open_game }
+import ./support/tabs { open_game, text_of }
 
 with test_tabs
+
+test "the first turn goes as README.md shows it" {
+  tab = open_tab("/")
+  forecast = "#plan-orchard .forecast"
+  expect text_of(tab, forecast) == "1820: 60 eaten, 340 survive. They lay 4.2 each: 1,428 eggs."
+  tab.click("3 years in Orchard")
+  expect text_of(tab, forecast) == "1806: 240 eaten, 160 survive. They lay 1.4 each: 224 eggs."
+  tab.click("17 years in Orchard")
+  tab.click("Bury 400 eggs")
+  wait(6s)
+  expect text_of(tab, "#report").starts_with("A whisper: 400 emerged, 60 eaten, 340 survived.")
+  expect tab.is_visible("You have 1,428 eggs to invest")
+}
 
 test "the rules open and close" {
   tab = open_tab("/")
